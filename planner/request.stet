@@ -1,0 +1,54 @@
+// Checks a request where it comes in, so that the rest of the planner can trust its numbers.
+
+import ../terms { Edge, Token, have_own_places, is_well_formed }
+
+// Why a request has no plan. Each number is a position in the request's edges or tokens.
+pub type Refusal =
+  | edge_off_graph(Int)
+  | token_off_graph(Int)
+  | shared_start(Int, Int)
+  | shared_target(Int, Int)
+  | unreachable(Int)
+
+pub Refusal is Shown {
+  fn text(self) -> Text {
+    match self {
+      :edge_off_graph(edge) => "edge {edge} names a node that isn't in the graph"
+      :token_off_graph(token) => "token {token} names a node that isn't in the graph"
+      :shared_start(first, second) => "tokens {first} and {second} start on the same node"
+      :shared_target(first, second) => "tokens {first} and {second} have the same target"
+      :unreachable(token) => "token {token} has its target in a different piece of the graph"
+    }
+  }
+}
+
+pub fn check(node_count: Size, edges: [Edge], tokens: [Token]) fails Refusal {
+  claim succeeds == is_well_formed(node_count, edges, tokens)
+  claim never fails :unreachable(_)
+
+  for index, (a, b) in edges {
+    if not (0 <= a < node_count and 0 <= b < node_count) { fail :edge_off_graph(index) }
+  }
+
+  check_tokens(node_count, tokens)
+}
+
+fn check_tokens(node_count: Size, tokens: [Token]) fails Refusal {
+  claim succeeds == have_own_places(node_count, tokens)
+  claim never fails :unreachable(_)
+
+  var by_start = Map<Int, Size>(), by_target = Map<Int, Size>()
+  for index, Token { start, target } in tokens {
+    invariant have_own_places(node_count, tokens[..index])
+    invariant every i in 0..index {
+      by_start.has(tokens[i].start) and by_target.has(tokens[i].target)
+    }
+
+    invariant every node, i in by_start { i < index and tokens[i].start == node }
+    invariant every node, i in by_target { i < index and tokens[i].target == node }
+
+    if not (0 <= start < node_count and 0 <= target < node_count) { fail :token_off_graph(index) }
+    if by_start.put(start, index) is some(earlier) { fail :shared_start(earlier, index) }
+    if by_target.put(target, index) is some(earlier) { fail :shared_target(earlier, index) }
+  }
+}

@@ -1,0 +1,30 @@
+// What a request is made of, and the terms that the package's claims are written in.
+
+pub module
+
+// Two nodes that can trade contents. Their order doesn't matter.
+pub type Edge = (Int, Int)
+
+// The node that a token sits on, and the node where it belongs.
+pub data Token { start: Int, target: Int }
+
+// Both ends of each pair are among the nodes `0..node_count`.
+pub spec fn are_in_range(node_count: Int, pairs: [Edge]) -> Bool {
+  every pair in pairs { 0 <= pair.0 < node_count and 0 <= pair.1 < node_count }
+}
+
+// Each token starts and ends on one of the nodes, and no two share a start or a target.
+pub spec fn have_own_places(node_count: Int, tokens: [Token]) -> Bool {
+  (every token in tokens {
+    0 <= token.start < node_count and 0 <= token.target < node_count
+  })
+    and every j in 0..tokens.size {
+      every i in 0..j {
+        tokens[i].start != tokens[j].start and tokens[i].target != tokens[j].target
+      }
+    }
+}
+
+pub spec fn is_well_formed(node_count: Int, edges: [Edge], tokens: [Token]) -> Bool {
+  are_in_range(node_count, edges) and have_own_places(node_count, tokens)
+}
