@@ -28,3 +28,27 @@ pub spec fn have_own_places(node_count: Int, tokens: [Token]) -> Bool {
 pub spec fn is_well_formed(node_count: Int, edges: [Edge], tokens: [Token]) -> Bool {
   are_in_range(node_count, edges) and have_own_places(node_count, tokens)
 }
+
+pub spec fn is_edge(edges: [Edge], a: Int, b: Int) -> Bool {
+  any edge in edges {
+    (edge.0 == a and edge.1 == b) or (edge.0 == b and edge.1 == a)
+  }
+}
+
+// Some walk of at most `hops` edges leads from one node to the other.
+pub spec fn is_within(edges: [Edge], from: Int, to: Int, hops: Int) -> Bool {
+  if hops <= 0 { return hops == 0 and from == to }
+  from == to or any next: Int {
+    is_edge(edges, from, next) and is_within(edges, next, to, hops - 1)
+  }
+}
+
+// The shortest walk from one node to the other has `hops` edges.
+pub spec fn is_distance(edges: [Edge], from: Int, to: Int, hops: Int) -> Bool {
+  is_within(edges, from, to, hops) and not is_within(edges, from, to, hops - 1)
+}
+
+// The two nodes lie in the same connected piece.
+pub spec fn are_connected(edges: [Edge], from: Int, to: Int) -> Bool {
+  any hops: Int { is_within(edges, from, to, hops) }
+}

@@ -1,0 +1,214 @@
+// Finds all the shortest paths between two nodes, by a breadth-first search from the target.
+
+import ../terms { Edge, are_connected, is_distance, is_edge, is_within }
+import ./graph { Graph, Node }
+import ./lemmas { distance_is_least, more_hops_suffice }
+
+part search_proof
+
+// Paths to a target. Layer d has their nodes that are d hops from it, so layer 0 is the target.
+pub type Layers = List<List<Node>>
+
+// From `node`, a token can hop to the last layer, and from any node of a layer to the one before
+// it, which brings it to the target.
+pub spec fn lead_to(edges: [Edge], layers: [List<Node>], node: Int, target: Int) -> Bool {
+  leads_on(edges, layers, layers.size, node, target) and every hops in 0..layers.size {
+    every member in layers[hops] { leads_on(edges, layers, hops, member, target) }
+  }
+}
+
+pub spec fn leads_on(
+  edges: [Edge],
+  layers: [List<Node>],
+  hops: Int,
+  node: Int,
+  target: Int,
+) -> Bool {
+  require 0 <= hops <= layers.size
+
+  if hops == 0 { node == target } else { borders(edges, node, layers[hops - 1]) }
+}
+
+pub spec fn borders(edges: [Edge], node: Int, layer: [Node]) -> Bool {
+  any next in layer { is_edge(edges, node, next) }
+}
+
+const unseen = -1
+
+// Scratch space that all of a request's searches share, so that each costs only what it visits.
+pub type Search { distances: List<Int> }
+  claim every distance in @distances { distance == unseen }
+
+pub fn Search.new(graph: Graph) -> Search {
+  claim result.suits(graph)
+
+  Search { distances: List.filled(graph.node_count(), unseen) }
+}
+
+pub spec fn Search.suits(self, graph: Graph) -> Bool { @distances.size == graph.neighbors.size }
+
+// Returns the shortest paths from start to target, leaving out start itself.
+pub fn Search.shortest_paths(edit self, graph: Graph, start: Node, target: Node) -> Layers? {
+  proved require @suits(graph), start < graph.node_count(), target < graph.node_count()
+  claim @suits(graph)
+  claim (result is not none) == are_connected(graph.edges, start, target)
+  claim if result is some(layers) {
+    is_distance(graph.edges, start, target, layers.size)
+      and lead_to(graph.edges, layers, start, target)
+  }
+
+  visited = spread(graph, edit @distances, start, target)
+  layers = if @distances[start] == unseen {
+    none
+  } else {
+    some(descend(graph, @distances, start, proof_only(target)))
+  }
+
+  forget(edit @distances, visited)
+  layers
+}
+
+fn forget(edit distances: List<Int>, visited: [Node]) {
+  proved require lists_seen(visited, distances)
+  claim distances.size == old distances.size and every distance in distances { distance == unseen }
+
+  for done, node in visited {
+    invariant distances.size == old distances.size
+    invariant every other in 0..distances.size {
+      distances[other] == unseen or any i in done..visited.size { visited[i] == other }
+    }
+
+    distances[node] = unseen
+  }
+}
+
+// Writes down distances to the target, nearest first, until start has one or the target's whole
+// piece does. Returns the nodes that got one.
+fn spread(graph: Graph, edit distances: List<Int>, start: Node, target: Node) -> List<Node> {
+  proved require distances.size == graph.node_count(),
+    start < distances.size,
+    target < distances.size
+  proved require every distance in distances { distance == unseen }
+  claim are_exact(graph, distances, target) and lists_seen(result, distances)
+  claim covers(graph, distances, target, distances[start] - 1)
+  claim if distances[start] == unseen { not are_connected(graph.edges, start, target) }
+
+  var queue: List<Node> = [target], done: Size = 0
+  distances[target] = 0
+  while done < queue.size and distances[start] == unseen {
+    invariant are_exact(graph, distances, target) and lists_seen(queue, distances)
+    invariant is_queue(graph, distances, queue, done)
+    decreases distances.count_of(unseen) + queue.size - done
+
+    proof queue_covers(graph, distances, target, queue, done, distances[queue[done]])
+    expand(graph, edit distances, edit queue, done, proof_only(target))
+    done += 1
+  }
+
+  proof queue_covers(graph, distances, target, queue, done, distances[start] - 1)
+  prove every hops: Int {
+    if distances[start] == unseen { not is_within(graph.edges, start, target, hops) }
+  } by {
+    queue_covers(graph, distances, target, queue, done, hops)
+  }
+
+  queue
+}
+
+// Gives a distance to each unseen neighbor of the queue's next node, and queues it.
+fn expand(
+  graph: Graph,
+  edit distances: List<Int>,
+  edit queue: List<Node>,
+  done: Size,
+  target: ProofOnly<Node>,
+) {
+  proved require are_exact(graph, distances, target), lists_seen(queue, distances)
+  proved require done < queue.size, is_queue(graph, distances, queue, done)
+  proved require covers(graph, distances, target, distances[queue[done]])
+  claim are_exact(graph, distances, target) and lists_seen(queue, distances)
+  claim is_queue(graph, distances, queue, done + 1)
+  claim distances.count_of(unseen) + queue.size == (old distances).count_of(unseen) + old queue.size
+
+  node = queue[done]
+  hops = distances[node] + 1
+  for at, neighbor in graph.neighbors[node] {
+    invariant are_exact(graph, distances, target) and lists_seen(queue, distances)
+    invariant done < queue.size and queue[done] == node and distances[node] == hops - 1
+    invariant is_queue(graph, distances, queue, done)
+    invariant covers(graph, distances, target, hops - 1)
+    invariant every i in 0..at { distances[graph.neighbors[node][i]] != unseen }
+    invariant distances.count_of(unseen) + queue.size
+      == (old distances).count_of(unseen) + old queue.size
+
+    if distances[neighbor] == unseen {
+      prove is_edge(graph.edges, neighbor, node)
+      prove is_distance(graph.edges, neighbor, target, hops)
+      distances[neighbor] = hops
+      queue.push(neighbor)
+    }
+  }
+}
+
+// Collects the nodes that lie downhill from start.
+fn descend(graph: Graph, distances: [Int], start: Node, target: ProofOnly<Node>) -> Layers {
+  proved require are_exact(graph, distances, target), start < distances.size
+  proved require distances[start] != unseen, covers(graph, distances, target, distances[start] - 1)
+  claim result.size == distances[start] and lead_to(graph.edges, result, start, target)
+
+  var layers = List.filled(distances[start] + 1, List<Node>())
+  layers[distances[start]].push(start)
+  for hops in reverse 0..distances[start] {
+    invariant layers.size == distances[start] + 1 and layers[distances[start]].has(start)
+    invariant every node in layers[hops] { node < distances.size and distances[node] == hops }
+    invariant every above in hops + 1..layers.size {
+      every node in layers[above] { borders(graph.edges, node, layers[above - 1]) }
+    }
+
+    proof covers_less(graph, distances, target, distances[start] - 1, hops)
+    layers[hops] = layer_below(graph, distances, layers[hops + 1], hops, target)
+  }
+
+  _ = layers.pop()
+  layers
+}
+
+// The neighbors of a layer's nodes that are `hops` from the target, which is one nearer than they.
+fn layer_below(
+  graph: Graph,
+  distances: [Int],
+  layer: [Node],
+  hops: Size,
+  target: ProofOnly<Node>,
+) -> List<Node> {
+  proved require are_exact(graph, distances, target), covers(graph, distances, target, hops)
+  proved require every node in layer { node < distances.size and distances[node] == hops + 1 }
+  claim every node in result { node < distances.size and distances[node] == hops }
+  claim every node in layer { borders(graph.edges, node, result) }
+
+  var below = List<Node>()
+  for done, node in layer {
+    invariant every found in below { found < distances.size and distances[found] == hops }
+    invariant every i in 0..done { borders(graph.edges, layer[i], below) }
+
+    spec before = below
+    for at, neighbor in graph.neighbors[node] {
+      invariant every found in below { found < distances.size and distances[found] == hops }
+      invariant before.is_prefix_of(below)
+      invariant every next in graph.neighbors[node][..at] {
+        distances[next] != hops or below.has(next)
+      }
+
+      if distances[neighbor] == hops { below.push(neighbor) }
+    }
+
+    prove any next in graph.neighbors[node] { distances[next] == hops } by {
+      has_nearer_neighbor(graph, distances, target, node)
+    }
+  }
+
+  below.sort()
+  below.dedup()
+  below.shrink_to_fit()  // The layers are most of the planner's memory.
+  below
+}
