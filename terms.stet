@@ -29,8 +29,9 @@ pub spec fn is_well_formed(node_count: Int, edges: [Edge], tokens: [Token]) -> B
   are_in_range(node_count, edges) and have_own_places(node_count, tokens)
 }
 
+// These are two different nodes, and an edge joins them.
 pub spec fn is_edge(edges: [Edge], a: Int, b: Int) -> Bool {
-  any edge in edges {
+  a != b and any edge in edges {
     (edge.0 == a and edge.1 == b) or (edge.0 == b and edge.1 == a)
   }
 }

@@ -24,6 +24,7 @@ pub fn Graph.new(node_count: Size, edges: [Edge]) -> Graph {
   for done, (a, b) in edges {
     invariant neighbors.size == node_count and lists_neighbors(neighbors, edges[..done])
 
+    if a == b { continue }
     neighbors[a].push(b)
     neighbors[b].push(a)
   }
