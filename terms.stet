@@ -5,6 +5,9 @@ pub module
 // Two nodes that can trade contents. Their order doesn't matter.
 pub type Edge = (Int, Int)
 
+// Two nodes that do trade contents.
+pub type Swap = (Int, Int)
+
 // The node that a token sits on, and the node where it belongs.
 pub data Token { start: Int, target: Int }
 
@@ -52,4 +55,19 @@ pub spec fn is_distance(edges: [Edge], from: Int, to: Int, hops: Int) -> Bool {
 // The two nodes lie in the same connected piece.
 pub spec fn are_connected(edges: [Edge], from: Int, to: Int) -> Bool {
   any hops: Int { is_within(edges, from, to, hops) }
+}
+
+pub spec fn use_edges(swaps: [Swap], edges: [Edge]) -> Bool {
+  every swap in swaps { is_edge(edges, swap.0, swap.1) }
+}
+
+// Where a swap leaves the contents of `node`.
+pub spec fn after_swap(swap: Swap, node: Int) -> Int {
+  if node == swap.0 { swap.1 } else if node == swap.1 { swap.0 } else { node }
+}
+
+// Where the contents of `node` end up, if the swaps are made in order.
+pub spec fn after_swaps(swaps: [Swap], node: Int) -> Int {
+  last = swaps.last() else return node
+  after_swap(last, after_swaps(swaps[..swaps.size - 1], node))
 }

@@ -1,0 +1,95 @@
+// Which token is on each node, and the swaps that brought it there.
+
+import ../terms { Edge, Swap, Token, after_swap, after_swaps, have_own_places, is_edge, use_edges }
+import ./graph { Graph, Node }
+
+// A position in the request's tokens.
+pub type TokenId = Size
+
+pub type Placement {
+  pub readonly occupants: List<TokenId?>,
+  pub readonly swaps: List<Swap>,
+  pub readonly edges: ProofOnly<List<Edge>>,
+  pub readonly tokens: ProofOnly<List<Token>>,
+}
+  claim use_edges(@swaps, @edges)
+  // Each token is where a replay of the swaps leaves it, and nowhere else.
+  claim every id in 0..@tokens.size {
+    0 <= @node_of(id) < @occupants.size and @occupants[@node_of(id)] == id
+  }
+  claim every node in 0..@occupants.size {
+    if @occupants[node] is some(id) { id < @tokens.size and @node_of(id) == node }
+  }
+
+pub spec fn Placement.node_of(self, id: Int) -> Int {
+  require 0 <= id < @tokens.size
+
+  after_swaps(@swaps, @tokens[id].start)
+}
+
+pub spec fn Placement.is_for(self, graph: Graph, tokens: [Token]) -> Bool {
+  @occupants.size == graph.node_count() and @edges == graph.edges and @tokens == tokens
+}
+
+pub fn Placement.new(graph: Graph, tokens: [Token]) -> Placement {
+  proved require have_own_places(graph.node_count(), tokens)
+  claim result.is_for(graph, tokens) and result.swaps.is_empty()
+
+  var occupants = List<TokenId?>.filled(graph.node_count(), none)
+  for id, token in tokens {
+    invariant occupants.size == graph.node_count()
+    invariant every earlier in 0..id { occupants[tokens[earlier].start] == earlier }
+    invariant every node in 0..occupants.size {
+      if occupants[node] is some(earlier) { earlier < id and tokens[earlier].start == node }
+    }
+
+    occupants[token.start] = id
+  }
+
+  Placement { occupants, swaps: [], edges: graph.edges, tokens: proof_only(tokens) }
+}
+
+pub fn Placement.swap(edit self, a: Node, b: Node) {
+  proved require a < @occupants.size, b < @occupants.size, is_edge(@edges, a, b)
+  claim @swaps.size == old @swaps.size + 1 and @occupants.size == old @occupants.size
+  claim every id in 0..@tokens.size { @node_of(id) == after_swap((a, b), (old self).node_of(id)) }
+
+  @occupants.swap(a, b)
+  @swaps.push((a, b))
+}
+
+// Moves the contents of each node to the next one, and those of the last to the first. The last
+// node's go the long way, back through all the others, which saves a swap.
+pub fn Placement.rotate(edit self, nodes: [Node]) {
+  proved require nodes.size > 0, are_distinct(nodes), every node in nodes { node < @occupants.size }
+  proved require every i in 1..nodes.size { is_edge(@edges, nodes[i - 1], nodes[i]) }
+  claim @swaps.size == old @swaps.size + nodes.size - 1 and @occupants.size == old @occupants.size
+  claim every id in 0..@tokens.size { is_rotated(nodes, 0, (old self).node_of(id), @node_of(id)) }
+
+  for i in reverse 0..nodes.size - 1 {
+    invariant @swaps.size == old @swaps.size + nodes.size - 1 - i
+      and @occupants.size == old @occupants.size
+    invariant every id in 0..@tokens.size {
+      is_rotated(nodes, i, (old self).node_of(id), @node_of(id))
+    }
+
+    @swap(nodes[i], nodes[i + 1])
+  }
+}
+
+pub spec fn are_distinct(nodes: [Node]) -> Bool {
+  every j in 0..nodes.size {
+    every i in 0..j { nodes[i] != nodes[j] }
+  }
+}
+
+// Rotating `nodes[first..]` takes the contents of `from` to `to`.
+pub spec fn is_rotated(nodes: [Node], first: Int, from: Int, to: Int) -> Bool {
+  require 0 <= first < nodes.size
+
+  (to == from or any i in first..nodes.size { nodes[i] == from }) and every i in first..nodes.size {
+    if nodes[i] == from {
+      to == nodes[if i + 1 < nodes.size { i + 1 } else { first }]
+    }
+  }
+}
