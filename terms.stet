@@ -71,3 +71,18 @@ pub spec fn after_swaps(swaps: [Swap], node: Int) -> Int {
   last = swaps.last() else return node
   after_swap(last, after_swaps(swaps[..swaps.size - 1], node))
 }
+
+pub spec fn can_all_arrive(edges: [Edge], tokens: [Token]) -> Bool {
+  every token in tokens { are_connected(edges, token.start, token.target) }
+}
+
+// The numbers say how far each token starts from its target.
+pub spec fn are_distances(edges: [Edge], tokens: [Token], distances: [Int]) -> Bool {
+  distances.size == tokens.size
+    and every i, token in tokens { is_distance(edges, token.start, token.target, distances[i]) }
+}
+
+// Making the swaps in order puts every token on its target.
+pub spec fn bring_home(swaps: [Swap], tokens: [Token]) -> Bool {
+  every token in tokens { after_swaps(swaps, token.start) == token.target }
+}

@@ -49,6 +49,12 @@ pub fn Placement.new(graph: Graph, tokens: [Token]) -> Placement {
   Placement { occupants, swaps: [], edges: graph.edges, tokens: proof_only(tokens) }
 }
 
+pub fn Placement.token_on(self, node: Node) -> TokenId {
+  proved require node < @occupants.size, @occupants[node] is not none
+
+  @occupants[node] else panic("the node holds a token")
+}
+
 pub fn Placement.swap(edit self, a: Node, b: Node) {
   proved require a < @occupants.size, b < @occupants.size, is_edge(@edges, a, b)
   claim @swaps.size == old @swaps.size + 1 and @occupants.size == old @occupants.size
