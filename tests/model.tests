@@ -1,0 +1,28 @@
+// The spec's rules, checked in the plainest way and with none of the package's code.
+
+import tokenswap { Edge, Plan, Swap, Token }
+
+pub fn expect_valid(node_count: Size, edges: [Edge], tokens: [Token], plan: Plan) {
+  for (a, b) in plan.swaps { expect a != b and (edges.has((a, b)) or edges.has((b, a))) }
+
+  expect_all_home(node_count, tokens, plan.swaps)
+}
+
+fn expect_all_home(node_count: Size, tokens: [Token], swaps: [Swap]) {
+  var cells = List<Token?>.filled(node_count, none)
+  for token in tokens { cells[token.start] = token }
+  for (a, b) in swaps { cells.swap(a, b) }
+  for token in tokens { expect cells[token.target] == token }
+}
+
+// How far a token is from its target, or none if that's in another piece.
+pub fn distance(edges: [Edge], token: Token) -> Int? {
+  var reached = Set.of([token.start])
+  for hops in 0..=edges.size {
+    if reached.has(token.target) { return hops }
+    touched = edges.filter(((a, b)) => reached.has(a) or reached.has(b))
+    for (a, b) in touched { reached.extend([a, b]) }
+  }
+
+  none
+}

@@ -1,0 +1,70 @@
+import random
+import tokenswap { Edge, Token }
+import ./model
+
+fn line(node_count: Size) -> List<Edge> { List.filled_by(node_count - 1, node => (node, node + 1)) }
+
+// A token on each node, which belongs on `targets[node]`.
+fn tokens_to(targets: [Int]) -> List<Token> {
+  List.filled_by(targets.size, node => Token { start: node, target: targets[node] })
+}
+
+fn shuffled_nodes(node_count: Size, edit rng: random.Rng) -> List<Int> {
+  var nodes = List.filled_by(node_count, node => Int(node))
+  rng.shuffle(edit nodes)
+  nodes
+}
+
+fn expect_right_answer(node_count: Size, edges: [Edge], tokens: [Token]) {
+  if tokens.find_where(token => model.distance(edges, token) is none) is some(id) {
+    refusal = tokenswap.Refusal.unreachable(id)
+    expect tokenswap.plan(node_count, edges, tokens) fails found and found == refusal
+  } else {
+    model.expect_valid(node_count, edges, tokens, tokenswap.plan(node_count, edges, tokens))
+  }
+}
+
+test "there's nothing to do if there are no tokens, or all are home" {
+  expect tokenswap.plan(0, [], []).swaps == []
+  expect tokenswap.plan(3, line(3), []).swaps == []
+  expect tokenswap.plan(3, [], tokens_to([0, 1, 2])).swaps == []
+}
+
+test "separate pieces are fine until a token has to cross" {
+  edges = [(0, 1), (2, 3)]
+  expect tokenswap.plan(4, edges, tokens_to([1, 0, 3, 2])).swaps == [(0, 1), (2, 3)]
+  expect tokenswap.plan(4, edges, tokens_to([0, 2, 1, 3])) fails :unreachable(1)
+}
+
+test "a malformed request is refused as that, even if it's unreachable too" {
+  expect tokenswap.plan(3, [], tokens_to([1, 2, 2])) fails :shared_target(1, 2)
+  expect tokenswap.plan(2, [(0, 2)], tokens_to([1, 0])) fails :edge_off_graph(0)
+}
+
+test "trails too long to drop, on a line and round a ring" {
+  edges = line(40) + if each(true, false) { [(39, 0)] } else { List<Edge>() }
+  shift = each(1, 3, 39)
+  expect_right_answer(40, edges, tokens_to(List.filled_by(40, node => (node + shift) % 40)))
+}
+
+type NodeCount = Int where 1 <= it <= 16
+
+test "any graph, with loops, repeated edges and empty nodes" (
+  node_count: NodeCount,
+  seed: u64,
+  is_full: Bool,
+) {
+  var rng = random.new(seed)
+  edges =
+    List.filled_by(rng.below(4 * node_count), _ => (rng.below(node_count), rng.below(node_count)))
+  var tokens = tokens_to(shuffled_nodes(node_count, edit rng))
+  rng.shuffle(edit tokens)
+  if not is_full { tokens.truncate(rng.below(node_count)) }
+  expect_right_answer(node_count, edges, tokens)
+}
+
+test "any tree, where tokens can't go round each other" (node_count: NodeCount, seed: u64) {
+  var rng = random.new(seed)
+  edges = List.filled_by(node_count - 1, node => (node + 1, rng.below(node + 1)))
+  expect_right_answer(node_count, edges, tokens_to(shuffled_nodes(node_count, edit rng)))
+}
