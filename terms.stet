@@ -86,3 +86,17 @@ pub spec fn are_distances(edges: [Edge], tokens: [Token], distances: [Int]) -> B
 pub spec fn bring_home(swaps: [Swap], tokens: [Token]) -> Bool {
   every token in tokens { after_swaps(swaps, token.start) == token.target }
 }
+
+// The rounds' swaps, one round after another.
+pub spec fn in_order(rounds: [List<Swap>]) -> [Swap] { rounds.flat_map(round => round) }
+
+pub spec fn are_apart(a: Swap, b: Swap) -> Bool {
+  a.0 != b.0 and a.0 != b.1 and a.1 != b.0 and a.1 != b.1
+}
+
+// No two of the swaps share a node.
+pub spec fn can_run_together(round: [Swap]) -> Bool {
+  every j in 0..round.size {
+    every i in 0..j { are_apart(round[i], round[j]) }
+  }
+}

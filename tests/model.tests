@@ -6,6 +6,22 @@ pub fn expect_valid(node_count: Size, edges: [Edge], tokens: [Token], plan: Plan
   for (a, b) in plan.swaps { expect a != b and (edges.has((a, b)) or edges.has((b, a))) }
 
   expect_all_home(node_count, tokens, plan.swaps)
+  expect_valid_rounds(node_count, tokens, plan)
+}
+
+fn expect_valid_rounds(node_count: Size, tokens: [Token], plan: Plan) {
+  var forward = List<Swap>(), each_round_reversed = List<Swap>()
+  for round in plan.rounds {
+    var nodes = Set<Int>()
+    for (a, b) in round { nodes.extend([a, b]) }
+    expect nodes.size == 2 * round.size and not round.is_empty()
+    forward.extend(round)
+    each_round_reversed.extend(round.reversed())
+  }
+
+  expect forward.sorted() == plan.swaps.sorted()
+  expect_all_home(node_count, tokens, forward)
+  expect_all_home(node_count, tokens, each_round_reversed)
 }
 
 fn expect_all_home(node_count: Size, tokens: [Token], swaps: [Swap]) {

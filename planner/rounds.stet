@@ -1,0 +1,78 @@
+// Packs a sequence of swaps into rounds that can run together.
+
+import ../terms {
+  Swap, after_swap, after_swaps, are_apart, are_in_range, can_run_together, in_order,
+}
+
+// Puts each swap in the first round that comes after all the earlier swaps on its two nodes.
+pub fn pack(node_count: Size, swaps: [Swap]) -> List<List<Swap>> {
+  proved require are_in_range(node_count, swaps)
+  claim are_rounds_of(result, swaps)
+
+  var rounds = List<List<Swap>>(), free_from = List<Size>.filled(node_count, 0)
+  for done, swap in swaps {
+    invariant free_from.size == node_count and are_free(rounds, free_from)
+    invariant are_rounds_of(rounds, swaps[..done])
+
+    at = max(free_from[swap.0], free_from[swap.1])
+    add_to_round(edit rounds, at, swap)
+    free_from[swap.0] = at + 1
+    free_from[swap.1] = at + 1
+    prove swaps[..done + 1] == swaps[..done] + [swap]
+  }
+
+  rounds
+}
+
+fn add_to_round(edit rounds: List<List<Swap>>, at: Size, swap: Swap) {
+  proved require at <= rounds.size
+  proved require every later in at..rounds.size {
+    every other in rounds[later] { are_apart(other, swap) }
+  }
+
+  claim are_equivalent(in_order(rounds), in_order(old rounds) + [swap])
+
+  if at == rounds.size {
+    rounds.push([swap])
+  } else {
+    spec front = in_order(rounds[..at]) + rounds[at]
+    spec back = in_order(rounds[at + 1..])
+    proof split_at_round(rounds, at)
+    proof swap_can_wait(front, swap, back)
+    rounds[at].push(swap)
+    prove in_order(rounds) == front + [swap] + back by { split_at_round(rounds, at) }
+  }
+}
+
+pub spec fn are_rounds_of(rounds: [List<Swap>], swaps: [Swap]) -> Bool {
+  are_equivalent(in_order(rounds), swaps)
+    and every round in rounds { not round.is_empty() and can_run_together(round) }
+}
+
+// The two lists have the same swaps, and the same effect on every node.
+spec fn are_equivalent(a: [Swap], b: [Swap]) -> Bool {
+  is_permutation(a, b) and every node: Int { after_swaps(a, node) == after_swaps(b, node) }
+}
+
+// No round uses a node from its `free_from` on.
+spec fn are_free(rounds: [List<Swap>], free_from: [Size]) -> Bool {
+  (every at in free_from { at <= rounds.size }) and every at, round in rounds {
+    are_in_range(free_from.size, round)
+      and every swap in round { at < free_from[swap.0] and at < free_from[swap.1] }
+  }
+}
+
+proof fn split_at_round(rounds: [List<Swap>], at: Size) {
+  require at < rounds.size
+  claim in_order(rounds) == in_order(rounds[..at]) + rounds[at] + in_order(rounds[at + 1..])
+
+  prove rounds == rounds[..at] + [rounds[at]] + rounds[at + 1..]
+}
+
+// A swap can be put off until after others that it shares no node with.
+proof fn swap_can_wait(front: [Swap], swap: Swap, back: [Swap]) {
+  require every other in back { are_apart(other, swap) }
+  claim are_equivalent(front + [swap] + back, front + back + [swap])
+
+  if back.size > 0 { swap_can_wait(front, swap, back[..back.size - 1]) }
+}
