@@ -4,12 +4,14 @@
 pub module
 
 import ./planner/board { Board }
+import ./planner/bound
 import ./planner/graph { Graph }
 import ./planner/request
 import ./planner/rounds
 import ./planner/solver
 import ./terms {
-  are_connected, bring_home, can_all_arrive, can_run_together, in_order, is_well_formed, use_edges,
+  are_connected, are_distances, bring_home, can_all_arrive, can_run_together, in_order,
+  is_well_formed, use_edges,
 }
 
 pub type Edge = terms.Edge
@@ -22,6 +24,10 @@ pub data Plan {
   swaps: List<Swap>,
   // The same swaps in groups. Those of one round can run together, once the round before has ended.
   rounds: List<List<Swap>>,
+  // How many edges each token starts from its target, in the order of the request.
+  distances: List<Int>,
+  // Half the total distance, rounded up. No plan has fewer swaps, though the best may need more.
+  lower_bound: Int,
 }
 
 // Plans swaps that put every token on its target. The nodes are `0..node_count`, and edges go both
@@ -43,6 +49,23 @@ pub fn plan(node_count: Size, edges: [Edge], tokens: [Token]) -> Plan fails Refu
     every round in result.rounds { not round.is_empty() and can_run_together(round) }
   }
 
+  // The lower bound is half the total of the true distances, and no swaps can do the job in fewer.
+  claim if succeeds {
+    are_distances(edges, tokens, result.distances)
+      and result.lower_bound == (result.distances.sum() + 1) / 2
+  }
+
+  claim if succeeds {
+    every other: List<Swap> {
+      if use_edges(other, edges) and bring_home(other, tokens) { other.size >= result.lower_bound }
+    }
+  }
+
+  // So this plan has at most four times as many swaps as the best one.
+  claim if succeeds {
+    result.swaps.size <= 2 * result.distances.sum() <= 4 * result.lower_bound
+  }
+
   // A well-formed request is refused as unreachable exactly when some token's target lies in a
   // different piece, and otherwise gets a plan. The refusal names such a token.
   spec well_formed = is_well_formed(node_count, edges, tokens)
@@ -56,7 +79,19 @@ pub fn plan(node_count: Size, edges: [Edge], tokens: [Token]) -> Plan fails Refu
 
   request.check(node_count, edges, tokens)
   var board = Board(Graph(node_count, edges), tokens)
+  distances = board.routes.map(route => Int(route.hops()))
+  prove every other: List<Swap> {
+    if use_edges(other, edges) and bring_home(other, tokens) { distances.sum() <= 2 * other.size }
+  } by {
+    bound.swaps_cover_the_distance(node_count, edges, tokens, distances, other)
+  }
+
   solver.solve(edit board)
   swaps = board.placement.swaps
-  Plan { swaps, rounds: rounds.pack(node_count, swaps) }
+  Plan {
+    swaps,
+    rounds: rounds.pack(node_count, swaps),
+    distances,
+    lower_bound: bound.lower_bound(distances),
+  }
 }

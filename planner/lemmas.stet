@@ -22,3 +22,19 @@ pub proof fn distance_is_least(edges: [Edge], from: Int, to: Int, distance: Int,
 
   if hops < distance { more_hops_suffice(edges, from, to, hops, distance - 1) }
 }
+
+pub proof fn one_more_hop(edges: [Edge], from: Int, via: Int, to: Int, hops: Int) {
+  require is_within(edges, from, via, hops), is_edge(edges, via, to)
+  decreases hops
+  claim is_within(edges, from, to, hops + 1)
+
+  prove is_within(edges, to, to, hops)
+
+  if hops > 0 {
+    prove every next: Int {
+      if is_within(edges, next, via, hops - 1) { is_within(edges, next, to, hops) }
+    } by {
+      one_more_hop(edges, next, via, to, hops - 1)
+    }
+  }
+}

@@ -7,6 +7,11 @@ pub fn expect_valid(node_count: Size, edges: [Edge], tokens: [Token], plan: Plan
 
   expect_all_home(node_count, tokens, plan.swaps)
   expect_valid_rounds(node_count, tokens, plan)
+
+  distances = tokens.filter_map(token => distance(edges, token))
+  total = distances.sum()
+  expect plan.distances == distances and plan.lower_bound == total / 2 + total % 2
+  expect plan.lower_bound <= plan.swaps.size <= 2 * total
 }
 
 fn expect_valid_rounds(node_count: Size, tokens: [Token], plan: Plan) {
@@ -41,4 +46,22 @@ pub fn distance(edges: [Edge], token: Token) -> Int? {
   }
 
   none
+}
+
+// The fewest swaps that sort each full arrangement, given as the target of each node's token. Those
+// that can't be sorted are left out.
+pub fn fewest_swaps(node_count: Size, edges: [Edge]) -> Map<List<Int>, Int> {
+  var fewest = Map<List<Int>, Int>(), queue = Deque<(List<Int>, Int)>()
+  queue.push_back((List.filled_by(node_count, node => Int(node)), 0))
+  while queue.pop_front() is some((targets, count)) {
+    if fewest.has(targets) { continue }
+    fewest[targets] = count
+    for (a, b) in edges {
+      var next = copy targets
+      next.swap(a, b)
+      queue.push_back((next, count + 1))
+    }
+  }
+
+  fewest
 }

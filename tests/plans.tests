@@ -47,6 +47,28 @@ test "trails too long to drop, on a line and round a ring" {
   expect_right_answer(40, edges, tokens_to(List.filled_by(40, node => (node + shift) % 40)))
 }
 
+test "an odd total distance is rounded up" {
+  plan = tokenswap.plan(4, line(4), [Token { start: 0, target: 3 }])
+  expect plan.distances == [3] and plan.lower_bound == 2 and plan.swaps.size == 3
+}
+
+test "every arrangement on every graph of four nodes, against the best plan" {
+  edges = [(0, 1), (0, 2), (0, 3), (1, 2), (1, 3), (2, 3)].filter(_ => each(true, false))
+  fewest = model.fewest_swaps(4, edges)
+
+  // A line can sort every arrangement, so this lists them all.
+  for targets, _ in model.fewest_swaps(4, line(4)) {
+    tokens = tokens_to(targets)
+    if fewest.get(targets) is some(best) {
+      plan = tokenswap.plan(4, edges, tokens)
+      model.expect_valid(4, edges, tokens, plan)
+      expect plan.lower_bound <= best <= plan.swaps.size <= 4 * best
+    } else {
+      expect tokenswap.plan(4, edges, tokens) fails :unreachable(_)
+    }
+  }
+}
+
 type NodeCount = Int where 1 <= it <= 16
 
 test "any graph, with loops, repeated edges and empty nodes" (

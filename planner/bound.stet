@@ -1,0 +1,91 @@
+// The lower bound on the number of swaps, and why nothing can beat it.
+
+import ../terms {
+  Edge, Swap, Token, after_swaps, are_distances, bring_home, have_own_places, is_within, use_edges,
+}
+import ./lemmas { distance_is_least, one_more_hop }
+
+// A swap moves at most two tokens, by one hop each, so this is half the total distance, rounded up.
+pub fn lower_bound(distances: [Int]) -> Int {
+  proved require every distance in distances { distance >= 0 }
+  claim result == (distances.sum() + 1) / 2
+
+  distances.sum().ceil_div(2)
+}
+
+pub proof fn swaps_cover_the_distance(
+  node_count: Int,
+  edges: [Edge],
+  tokens: [Token],
+  distances: [Int],
+  swaps: [Swap],
+) {
+  require have_own_places(node_count, tokens), are_distances(edges, tokens, distances)
+  require use_edges(swaps, edges), bring_home(swaps, tokens)
+  claim distances.sum() <= 2 * swaps.size
+
+  prove every i, token in tokens { distances[i] <= times_moved(swaps, token.start) } by {
+    each_move_is_one_hop(edges, swaps, token.start)
+    distance_is_least(
+      edges,
+      token.start,
+      token.target,
+      distances[i],
+      times_moved(swaps, token.start),
+    )
+  }
+
+  prove distances.sum() <= tokens.sum(token => times_moved(swaps, token.start))
+
+  each_swap_moves_at_most_two(node_count, tokens, swaps)
+}
+
+// How many of the swaps move what starts on this node.
+spec fn times_moved(swaps: [Swap], start: Int) -> Int {
+  claim 0 <= result <= swaps.size
+
+  (a, b) = swaps.last() else return 0
+  earlier = swaps[..swaps.size - 1]
+  times_moved(earlier, start)
+    + Int(after_swaps(earlier, start) == a or after_swaps(earlier, start) == b)
+}
+
+proof fn each_move_is_one_hop(edges: [Edge], swaps: [Swap], start: Int) {
+  require use_edges(swaps, edges)
+  claim is_within(edges, start, after_swaps(swaps, start), times_moved(swaps, start))
+
+  if swaps.size > 0 {
+    earlier = swaps[..swaps.size - 1]
+    each_move_is_one_hop(edges, earlier, start)
+    from = after_swaps(earlier, start)
+    to = after_swaps(swaps, start)
+    if from != to {
+      one_more_hop(edges, start, from, to, times_moved(earlier, start))
+    }
+  }
+}
+
+proof fn each_swap_moves_at_most_two(node_count: Int, tokens: [Token], swaps: [Swap]) {
+  require have_own_places(node_count, tokens)
+  claim tokens.sum(token => times_moved(swaps, token.start)) <= 2 * swaps.size
+
+  if swaps.last() is some((a, b)) {
+    earlier = swaps[..swaps.size - 1]
+    each_swap_moves_at_most_two(node_count, tokens, earlier)
+    tokens_never_meet(node_count, tokens, earlier, a)
+    tokens_never_meet(node_count, tokens, earlier, b)
+    prove tokens.sum(token => times_moved(swaps, token.start))
+      <= tokens.sum(token => times_moved(earlier, token.start))
+        + tokens.count(token => after_swaps(earlier, token.start) == a)
+        + tokens.count(token => after_swaps(earlier, token.start) == b)
+  }
+}
+
+proof fn tokens_never_meet(node_count: Int, tokens: [Token], swaps: [Swap], node: Int) {
+  require have_own_places(node_count, tokens)
+  claim tokens.count(token => after_swaps(swaps, token.start) == node) <= 1
+
+  if swaps.last() is some(last) {
+    tokens_never_meet(node_count, tokens, swaps[..swaps.size - 1], terms.after_swap(last, node))
+  }
+}
