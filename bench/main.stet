@@ -1,0 +1,70 @@
+// Times large requests of several shapes, and replays each plan to see that it works.
+
+import random
+import tokenswap { Edge, Swap, Token }
+
+fn grid(width: Size, height: Size) -> List<Edge> {
+  var edges = List<Edge>()
+  for node in 0..width * height {
+    if node % width > 0 { edges.push((node - 1, node)) }
+    if node >= width { edges.push((node - width, node)) }
+  }
+
+  edges
+}
+
+fn tree(node_count: Size, parent_of: fn(Int) -> Int) -> List<Edge> {
+  List.filled_by(node_count - 1, index => (index + 1, parent_of(index + 1)))
+}
+
+// Joins each node of one half to each node of the other.
+fn two_halves(half: Size) -> List<Edge> {
+  List.filled_by(half * half, index => (index / half, half + index % half))
+}
+
+fn tokens_by(count: Size, target_of: fn(Int) -> Int) -> List<Token> {
+  List.filled_by(count, start => Token { start, target: target_of(start) })
+}
+
+fn shuffled(count: Size) -> List<Token> {
+  var rng = random.new(1), targets = List.filled_by(count, node => Int(node))
+  rng.shuffle(edit targets)
+  tokens_by(count, start => targets[start])
+}
+
+fn brings_home(swaps: [Swap], tokens: [Token]) -> Bool {
+  var targets = tokens.map(token => token.target)
+  for (a, b) in swaps { targets.swap(a, b) }
+  targets.is_sorted()
+}
+
+// There's a token on every node, in the order of the nodes.
+fn measure(name: Str, edges: [Edge], tokens: [Token]) {
+  started = Clock.monotonic()
+  plan = tokenswap.plan(tokens.size, edges, tokens)
+  elapsed = Clock.monotonic() - started
+
+  if not brings_home(plan.swaps, tokens) { panic("the swaps don't work") }
+  if not brings_home(plan.rounds.flat_map(round => round), tokens) {
+    panic("the rounds don't work")
+  }
+
+  sizes = "{plan.swaps.size} swaps (bound {plan.lower_bound}) in {plan.rounds.size} rounds"
+  Console.print("{name}: {sizes}, {elapsed.ms()} ms")
+}
+
+fn main() {
+  million = 1_000_000
+  measure("30 x 30 grid, shuffled", grid(30, 30), shuffled(900))
+  measure("100 x 100 grid, shuffled", grid(100, 100), shuffled(10_000))
+  measure("1000 x 1000 grid, short trips", grid(1000, 1000), tokens_by(million, node => node ^ 3))
+  measure("line of 2,000, reversed", grid(2000, 1), tokens_by(2000, node => 1999 - node))
+  measure(
+    "line of a million, shifted",
+    grid(million, 1),
+    tokens_by(million, node => (node + 1) % million),
+  )
+  measure("binary tree of 10,000, shuffled", tree(10_000, node => (node - 1) / 2), shuffled(10_000))
+  measure("star of 10,000, shuffled", tree(10_000, _ => 0), shuffled(10_000))
+  measure("two joined halves of 500, shuffled", two_halves(500), shuffled(1000))
+}
