@@ -75,7 +75,9 @@ pub fn plan(node_count: Size, edges: [Edge], tokens: [Token]) -> Plan fails Refu
     tokens.get(id) is some(token) and not are_connected(edges, token.start, token.target)
   }
 
+  // Every call ends, with a plan or a refusal.
   claim terminates
+  claim never panics
 
   request.check(node_count, edges, tokens)
   var board = Board(Graph(node_count, edges), tokens)
