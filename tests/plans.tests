@@ -47,6 +47,11 @@ test "trails too long to drop, on a line and round a ring" {
   expect_right_answer(40, edges, tokens_to(List.filled_by(40, node => (node + shift) % 40)))
 }
 
+test "swaps in different places share a round" {
+  plan = tokenswap.plan(6, line(6), tokens_to([1, 0, 3, 2, 5, 4]))
+  expect plan.rounds == [[(0, 1), (2, 3), (4, 5)]]
+}
+
 test "an odd total distance is rounded up" {
   plan = tokenswap.plan(4, line(4), [Token { start: 0, target: 3 }])
   expect plan.distances == [3] and plan.lower_bound == 2 and plan.swaps.size == 3
@@ -89,4 +94,17 @@ test "any tree, where tokens can't go round each other" (node_count: NodeCount, 
   var rng = random.new(seed)
   edges = List.filled_by(node_count - 1, node => (node + 1, rng.below(node + 1)))
   expect_right_answer(node_count, edges, tokens_to(shuffled_nodes(node_count, edit rng)))
+}
+
+test "on a line, only tokens that are out of order trade places, which is the fewest swaps" (
+  node_count: NodeCount,
+  seed: u64,
+) {
+  var rng = random.new(seed), inversions = 0
+  targets = shuffled_nodes(node_count, edit rng)
+  for node, target in targets {
+    inversions += targets[..node].count(earlier => earlier > target)
+  }
+
+  expect tokenswap.plan(node_count, line(node_count), tokens_to(targets)).swaps.size == inversions
 }
