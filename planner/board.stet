@@ -67,10 +67,6 @@ pub fn Board.new(take graph: Graph, tokens: [Token]) -> Board fails Refusal {
   for id, token in tokens {
     invariant search.suits(graph) and are_routes_for(graph, tokens[..id], routes)
     invariant lists_travelers(travelers, routes)
-    invariant every i in 0..id {
-      routes[i].node == tokens[i].start
-        and is_distance(graph.edges, tokens[i].start, tokens[i].target, routes[i].hops())
-    }
 
     route = Route.find(graph, edit search, token) else fail :unreachable(id)
     if not route.is_home() { travelers.add(id) }
@@ -128,8 +124,9 @@ pub fn Board.rotate(edit self, nodes: [Node]) {
   prove every i in 1..nodes.size { is_edge(@graph.edges, nodes[i - 1], nodes[i]) }
   prove every i in 0..nodes.size { @arrows(nodes[i]).has(next_on_loop(nodes, i)) }
   for done, node in nodes {
-    invariant are_routes_for(@graph, @tokens, @routes) and lists_travelers(@travelers, @routes)
+    // Each token's hop pays for one swap, and the rotation needs one fewer than that.
     invariant debt(@routes) <= debt(old @routes) - done
+    invariant are_routes_for(@graph, @tokens, @routes) and lists_travelers(@travelers, @routes)
     invariant every id in 0..@routes.size {
       identical(@routes[id], (old @routes)[id])
         or any i in 0..done { nodes[i] == (old @routes)[id].node }

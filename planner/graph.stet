@@ -21,9 +21,7 @@ pub fn Graph.new(node_count: Size, edges: [Edge]) -> Graph {
   claim result.node_count() == node_count and result.edges == edges
 
   var neighbors = List.filled(node_count, List<Node>())
-  for done, (a, b) in edges {
-    invariant neighbors.size == node_count and lists_neighbors(neighbors, edges[..done])
-
+  for (a, b) in edges {
     if a == b { continue }
     neighbors[a].push(b)
     neighbors[b].push(a)

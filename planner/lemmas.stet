@@ -28,8 +28,6 @@ pub proof fn one_more_hop(edges: [Edge], from: Int, via: Int, to: Int, hops: Int
   decreases hops
   claim is_within(edges, from, to, hops + 1)
 
-  prove is_within(edges, to, to, hops)
-
   if hops > 0 {
     prove every next: Int {
       if is_within(edges, next, via, hops - 1) { is_within(edges, next, to, hops) }

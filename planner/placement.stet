@@ -36,15 +36,7 @@ pub fn Placement.new(graph: Graph, tokens: [Token]) -> Placement {
   claim result.is_for(graph, tokens) and result.swaps.is_empty()
 
   var occupants = List<TokenId?>.filled(graph.node_count(), none)
-  for id, token in tokens {
-    invariant occupants.size == graph.node_count()
-    invariant every earlier in 0..id { occupants[tokens[earlier].start] == earlier }
-    invariant every node in 0..occupants.size {
-      if occupants[node] is some(earlier) { earlier < id and tokens[earlier].start == node }
-    }
-
-    occupants[token.start] = id
-  }
+  for id, token in tokens { occupants[token.start] = id }
 
   Placement { occupants, swaps: [], edges: graph.edges, tokens: proof_only(tokens) }
 }
@@ -73,8 +65,6 @@ pub fn Placement.rotate(edit self, nodes: [Node]) {
   claim every id in 0..@tokens.size { is_rotated(nodes, 0, (old self).node_of(id), @node_of(id)) }
 
   for i in reverse 0..nodes.size - 1 {
-    invariant @swaps.size == old @swaps.size + nodes.size - 1 - i
-      and @occupants.size == old @occupants.size
     invariant every id in 0..@tokens.size {
       is_rotated(nodes, i, (old self).node_of(id), @node_of(id))
     }

@@ -40,7 +40,7 @@ fn add_to_round(edit rounds: List<List<Swap>>, at: Size, swap: Swap) {
     proof split_at_round(rounds, at)
     proof swap_can_wait(front, swap, back)
     rounds[at].push(swap)
-    prove in_order(rounds) == front + [swap] + back by { split_at_round(rounds, at) }
+    prove in_order(rounds) == front + [swap] + back
   }
 }
 
@@ -65,8 +65,6 @@ spec fn are_free(rounds: [List<Swap>], free_from: [Size]) -> Bool {
 proof fn split_at_round(rounds: [List<Swap>], at: Size) {
   require at < rounds.size
   claim in_order(rounds) == in_order(rounds[..at]) + rounds[at] + in_order(rounds[at + 1..])
-
-  prove rounds == rounds[..at] + [rounds[at]] + rounds[at + 1..]
 }
 
 // A swap can be put off until after others that it shares no node with.

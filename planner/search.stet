@@ -73,7 +73,6 @@ fn forget(edit distances: List<Int>, visited: [Node]) {
   claim distances.size == old distances.size and every distance in distances { distance == unseen }
 
   for done, node in visited {
-    invariant distances.size == old distances.size
     invariant every other in 0..distances.size {
       distances[other] == unseen or any i in done..visited.size { visited[i] == other }
     }
@@ -97,7 +96,6 @@ fn spread(graph: Graph, edit distances: List<Int>, start: Node, target: Node) ->
   distances[target] = 0
   while done < queue.size and distances[start] == unseen {
     invariant are_exact(graph, distances, target) and lists_seen(queue, distances)
-    invariant is_queue(graph, distances, queue, done)
     decreases distances.count_of(unseen) + queue.size - done
 
     proof queue_covers(graph, distances, target, queue, done, distances[queue[done]])
@@ -136,13 +134,12 @@ fn expand(
     invariant are_exact(graph, distances, target) and lists_seen(queue, distances)
     invariant done < queue.size and queue[done] == node and distances[node] == hops - 1
     invariant is_queue(graph, distances, queue, done)
-    invariant covers(graph, distances, target, hops - 1)
     invariant every i in 0..at { distances[graph.neighbors[node][i]] != unseen }
-    invariant distances.count_of(unseen) + queue.size
-      == (old distances).count_of(unseen) + old queue.size
 
     if distances[neighbor] == unseen {
       prove is_edge(graph.edges, neighbor, node)
+
+      // It can't be any nearer, or it would have been seen already.
       prove is_distance(graph.edges, neighbor, target, hops)
       distances[neighbor] = hops
       queue.push(neighbor)
@@ -160,7 +157,6 @@ fn descend(graph: Graph, distances: [Int], start: Node, target: ProofOnly<Node>)
   layers[distances[start]].push(start)
   for hops in reverse 0..distances[start] {
     invariant layers.size == distances[start] + 1 and layers[distances[start]].has(start)
-    invariant every node in layers[hops] { node < distances.size and distances[node] == hops }
     invariant every above in hops + 1..layers.size {
       every node in layers[above] { borders(graph.edges, node, layers[above - 1]) }
     }
@@ -191,10 +187,8 @@ fn layer_below(
     invariant every found in below { found < distances.size and distances[found] == hops }
     invariant every i in 0..done { borders(graph.edges, layer[i], below) }
 
-    spec before = below
     for at, neighbor in graph.neighbors[node] {
       invariant every found in below { found < distances.size and distances[found] == hops }
-      invariant before.is_prefix_of(below)
       invariant every next in graph.neighbors[node][..at] {
         distances[next] != hops or below.has(next)
       }

@@ -73,11 +73,9 @@ proof fn has_nearer_neighbor(graph: Graph, distances: [Int], target: Node, node:
   claim any next in graph.neighbors[node] { distances[next] == distances[node] - 1 }
 
   hops = distances[node] - 1
-  prove any next in graph.neighbors[node] { is_within(graph.edges, next, target, hops) }
   prove every next in graph.neighbors[node] {
     if is_within(graph.edges, next, target, hops) { distances[next] == hops }
   } by {
-    distance_is_least(graph.edges, next, target, distances[next], hops)
     distance_is_least(graph.edges, node, target, distances[node], distances[next] + 1)
   }
 }

@@ -50,8 +50,6 @@ fn take_turn(edit board: Board, edit trail: Trail, start: Node) {
   trail.truncate(0)
   trail.push(start)
   loop {
-    invariant follows_arrows(board, trail) and not trail.nodes.is_empty()
-    invariant identical(board, old board) or board.has_gained_on(old board)
     decreases debt(board.routes)
 
     walk_and_move(edit board, edit trail)

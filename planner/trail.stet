@@ -34,13 +34,7 @@ pub fn Trail.truncate(edit self, size: Size) {
   proved require size <= @nodes.size
   claim @nodes == (old @nodes)[..size] and @positions.size == old @positions.size
 
-  while @nodes.size > size and @nodes.pop() is some(node) {
-    invariant size <= @nodes.size
-      and @nodes.is_prefix_of(old @nodes)
-      and are_positions(@nodes, @positions)
-
-    @positions[node] = none
-  }
+  while @nodes.size > size and @nodes.pop() is some(node) { @positions[node] = none }
 }
 
 pub spec fn Trail.unvisited(self) -> Int { @positions.count(position => position is none) }
