@@ -1,9 +1,6 @@
 // The tokens and their arrows, with the two moves that bring them nearer to their targets.
 
-import ../terms {
-  Token, are_connected, are_distances, bring_home, can_all_arrive, have_own_places, is_distance,
-  is_edge,
-}
+import ../terms { Token, are_connected, are_distances, can_all_arrive, have_own_places, is_edge }
 import ./graph { Graph, Node }
 import ./placement { Placement, TokenId, are_distinct }
 import ./request { Refusal }

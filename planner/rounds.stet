@@ -1,8 +1,6 @@
 // Packs a sequence of swaps into rounds that can run together.
 
-import ../terms {
-  Swap, after_swap, after_swaps, are_apart, are_in_range, can_run_together, in_order,
-}
+import ../terms { Swap, after_swaps, are_apart, are_in_range, can_run_together, in_order }
 
 // Puts each swap in the first round that comes after all the earlier swaps on its two nodes.
 pub fn pack(node_count: Size, swaps: [Swap]) -> List<List<Swap>> {

@@ -6,8 +6,8 @@ import ./graph { Node }
 import ./trail { Trail }
 
 // A trail this short is dropped after a move, so that the next token gets a turn. That spreads the
-// moves over the graph, which makes for fewer rounds. A longer one is kept, since walking it again
-// for each move would take quadratic time.
+// moves over the graph, which usually makes for fewer rounds. A longer one is kept, since walking
+// it again for each move would take quadratic time.
 const short_trail = 16
 
 // What an arrow may lead to, best first.
