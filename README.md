@@ -1,3 +1,87 @@
 # tokenswap
 
-A Stet package that moves tokens to their target nodes using only swaps along a graph's edges, and packs the swaps into rounds that can run together.
+A Stet package that moves tokens to their target nodes using only swaps along a graph's edges, and packs the swaps into rounds that can run together. Use it where only adjacent places can trade contents, as with linked storage cells or neighboring machines.
+
+Add it to a project with `stet add PATH/TO/THIS/FOLDER local/tokenswap`.
+
+```stet
+import local/tokenswap { Token }
+
+fn main() {
+  // Four cells in a line: 0 - 1 - 2 - 3. The two at its ends have to trade contents.
+  edges = [(0, 1), (1, 2), (2, 3)]
+  tokens = [Token { start: 0, target: 3 }, Token { start: 3, target: 0 }]
+
+  plan = tokenswap.plan(4, edges, tokens)
+  Console.print("{plan.swaps.size} swaps, where at least {plan.lower_bound} are needed")
+  for round in plan.rounds { Console.print("{round}") }
+}
+```
+
+It prints:
+
+```text
+5 swaps, where at least 3 are needed
+[(0, 1), (3, 2)]
+[(1, 2)]
+[(1, 0), (2, 3)]
+```
+
+demo/main.stet sorts a rack of crates, and draws it after each round. Build it with `stet build demo/main.stet -o tmp/demo`.
+
+## The request
+
+`plan(node_count, edges, tokens)` is the only call. Nodes are numbered from 0. Edges go both ways, and it does no harm if one is repeated or joins a node to itself.
+
+There may be fewer tokens than nodes. Whatever is on the other nodes may end up anywhere, so if something has to end where it is, give it a token whose target is its start.
+
+| A `Plan` has | Which is |
+|-|-|
+| `swaps` | Pairs of nodes to swap, one after another. |
+| `rounds` | The same swaps in groups. Those of one round can run together, once the round before has ended. |
+| `distances` | How many edges each token starts from its target. |
+| `lower_bound` | Half the total distance, rounded up. The best plan may need more swaps than this. |
+
+Otherwise the call fails with a `Refusal`, whose numbers are positions in your lists.
+
+| Refusal | When |
+|-|-|
+| `:edge_off_graph(edge)`, `:token_off_graph(token)` | It names a node that the graph doesn't have. |
+| `:shared_start(first, second)`, `:shared_target(first, second)` | Two tokens start on one node, or belong on one. |
+| `:unreachable(token)` | The request has none of the faults above, and this token's target lies in a different connected piece. |
+
+## How it works
+
+Each token that isn't home has an arrow to every neighbor that's nearer to its target. The planner follows arrows until they loop or stop. It rotates a loop, which brings each token on it one step nearer. Where they stop, the last token steps forward, and nudges aside the token that's home there, if there is one. Each swap then goes in the first round after the earlier swaps on its two nodes.
+
+The method aims for few swaps, and **the rounds can be far from the fewest**, because a token can only overtake one that's already home. That shows most on long, full lines and rings. The reversed line below could be done in 2,000 rounds.
+
+| A token on every node of a | Swaps | Lower bound | Rounds | Time |
+|-|-:|-:|-:|-:|
+| 30 × 30 grid, shuffled | 14,449 | 9,167 | 2,078 | 0.01 s |
+| 100 × 100 grid, shuffled | 521,159 | 334,256 | 32,642 | 1.1 s |
+| 1,000 × 1,000 grid, with short trips | 1,500,000 | 1,000,000 | 6 | 1.4 s |
+| binary tree of 10,000, shuffled | 135,387 | 102,849 | 17,428 | 0.4 s |
+| line of 2,000, reversed | 1,999,000 | 1,000,000 | 1,986,880 | 0.4 s |
+
+Those come from bench/main.stet. Each token costs a search of the nodes that are nearer to its target than it is, and memory for those on its shortest paths. So long trips on a large graph are costly: a shuffled 250 × 250 grid took 50 s and 4 GB.
+
+## What's proved
+
+These hold for every request. They're claims on `plan` in tokenswap.stet, in words that terms.stet defines.
+
+- Every swap uses an edge of the graph, between two different nodes.
+- Replaying the swaps puts every token on its target.
+- The rounds hold those same swaps, and replaying them puts every token on its target too.
+- No node appears twice in one round, and no round is empty.
+- A well-formed request is refused as unreachable exactly when some token's target lies in a different connected piece, and the refusal names such a token. Every other well-formed request gets a plan, and no malformed one does.
+- The distances are the true ones, the lower bound is half their total, and no sequence of swaps can do the job in fewer.
+- A plan has at most twice as many swaps as the total distance, and so at most four times as many as the best plan.
+- Every call ends, and none panics, unless memory runs out.
+
+## What's only tested
+
+- Which fault the refusal of a malformed request names, and the wording of refusals.
+- That a token has all its arrows, which of them it takes, and that each swap gets its earliest round. These affect only how short a plan is.
+
+The tests also replay plans on a plain model, and compare them with the best plan for every arrangement on every graph of four nodes. A negative `node_count` doesn't fit its type, which is checked in the caller as it runs.
