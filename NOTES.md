@@ -14,3 +14,4 @@
 
 ## Other rules
 - If a request has several faults, the refusal names one. Edges are checked first and then tokens, each in the order given.
+- Sharing a node is a fault of the later token. If one token has several faults, being off the graph comes first, then a shared start, and then a shared target.

@@ -75,13 +75,14 @@ These hold for every request. They're claims on `plan` in tokenswap.stet, in wor
 - The rounds hold those same swaps, and replaying them puts every token on its target too.
 - No node appears twice in one round, and no round is empty.
 - A well-formed request is refused as unreachable exactly when some token's target lies in a different connected piece, and the refusal names such a token. Every other well-formed request gets a plan, and no malformed one does.
+- Every refusal names a fault that the request really has, and of several it names the first: edges before tokens, each in the order given, and an unreachable target last.
 - The distances are the true ones, the lower bound is half their total, and no sequence of swaps can do the job in fewer.
 - A plan has at most twice as many swaps as the total distance, and so at most four times as many as the best plan.
 - Every call ends, and none panics, unless memory runs out.
 
 ## What's only tested
 
-- Which fault the refusal of a malformed request names, and the wording of refusals.
+- The wording of refusals.
 - That a token has all its arrows, which of them it takes, and that each swap gets its earliest round. These affect only how short a plan is.
 
 The tests also replay plans on a plain model, and compare them with the best plan for every arrangement on every graph of four nodes. A negative `node_count` doesn't fit its type, which is checked in the caller as it runs.

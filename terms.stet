@@ -1,4 +1,4 @@
-// What a request is made of, and the terms that the package's claims are written in.
+// What requests and refusals are made of, and the terms that the package's claims are written in.
 
 pub module
 
@@ -11,21 +11,42 @@ pub type Swap = (Int, Int)
 // The node that a token sits on, and the node where it belongs.
 pub data Token { start: Int, target: Int }
 
+// Why a request has no plan. Each number is a position in the request's edges or tokens.
+pub type Refusal =
+  | edge_off_graph(Int)
+  | token_off_graph(Int)
+  | shared_start(Int, Int)
+  | shared_target(Int, Int)
+  | unreachable(Int)
+
+pub Refusal is Shown {
+  fn text(self) -> Text {
+    match self {
+      :edge_off_graph(edge) => "edge {edge} names a node that isn't in the graph"
+      :token_off_graph(token) => "token {token} names a node that isn't in the graph"
+      :shared_start(first, second) => "tokens {first} and {second} start on the same node"
+      :shared_target(first, second) => "tokens {first} and {second} have the same target"
+      :unreachable(token) => "token {token} has its target in a different piece of the graph"
+    }
+  }
+}
+
 // Both ends of each pair are among the nodes `0..node_count`.
 pub spec fn are_in_range(node_count: Int, pairs: [Edge]) -> Bool {
   every pair in pairs { 0 <= pair.0 < node_count and 0 <= pair.1 < node_count }
 }
 
+pub spec fn is_on_graph(node_count: Int, token: Token) -> Bool {
+  0 <= token.start < node_count and 0 <= token.target < node_count
+}
+
 // Each token starts and ends on one of the nodes, and no two share a start or a target.
 pub spec fn have_own_places(node_count: Int, tokens: [Token]) -> Bool {
-  (every token in tokens {
-    0 <= token.start < node_count and 0 <= token.target < node_count
-  })
-    and every j in 0..tokens.size {
-      every i in 0..j {
-        tokens[i].start != tokens[j].start and tokens[i].target != tokens[j].target
-      }
+  (every token in tokens { is_on_graph(node_count, token) }) and every j in 0..tokens.size {
+    every i in 0..j {
+      tokens[i].start != tokens[j].start and tokens[i].target != tokens[j].target
     }
+  }
 }
 
 pub spec fn is_well_formed(node_count: Int, edges: [Edge], tokens: [Token]) -> Bool {
@@ -74,6 +95,37 @@ pub spec fn after_swaps(swaps: [Swap], node: Int) -> Int {
 
 pub spec fn can_all_arrive(edges: [Edge], tokens: [Token]) -> Bool {
   every token in tokens { are_connected(edges, token.start, token.target) }
+}
+
+// The request has this fault, and none that comes before it. Edges come first and then tokens, each
+// in the order given, and an unreachable target comes last. So only one refusal fits a request.
+pub spec fn is_first_fault(
+  node_count: Int,
+  edges: [Edge],
+  tokens: [Token],
+  refusal: Refusal,
+) -> Bool {
+  match refusal {
+    :edge_off_graph(index) => edges.get(index) is some(edge)
+      and are_in_range(node_count, edges[..index])
+      and not are_in_range(node_count, [edge])
+    :token_off_graph(id) => tokens.get(id) is some(token)
+      and is_well_formed(node_count, edges, tokens[..id])
+      and not is_on_graph(node_count, token)
+    :shared_start(first, second) => 0 <= first < second < tokens.size
+      and is_well_formed(node_count, edges, tokens[..second])
+      and is_on_graph(node_count, tokens[second])
+      and tokens[first].start == tokens[second].start
+    :shared_target(first, second) => 0 <= first < second < tokens.size
+      and is_well_formed(node_count, edges, tokens[..second])
+      and is_on_graph(node_count, tokens[second])
+      and (every id in 0..second { tokens[id].start != tokens[second].start })
+      and tokens[first].target == tokens[second].target
+    :unreachable(id) => tokens.get(id) is some(token)
+      and is_well_formed(node_count, edges, tokens)
+      and can_all_arrive(edges, tokens[..id])
+      and not are_connected(edges, token.start, token.target)
+  }
 }
 
 // The numbers say how far each token starts from its target.

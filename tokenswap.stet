@@ -11,13 +11,13 @@ import ./planner/rounds
 import ./planner/solver
 import ./terms {
   are_connected, are_distances, bring_home, can_all_arrive, can_run_together, in_order,
-  is_well_formed, use_edges,
+  is_first_fault, is_well_formed, use_edges,
 }
 
 pub type Edge = terms.Edge
 pub type Swap = terms.Swap
 pub type Token = terms.Token
-pub type Refusal = request.Refusal
+pub type Refusal = terms.Refusal
 
 pub data Plan {
   // The swaps to make, one after another.
@@ -74,6 +74,9 @@ pub fn plan(node_count: Size, edges: [Edge], tokens: [Token]) -> Plan fails Refu
   claim if fails :unreachable(id) {
     tokens.get(id) is some(token) and not are_connected(edges, token.start, token.target)
   }
+
+  // A refusal names a fault that the request really has, and of several it names the first.
+  claim if fails refusal { is_first_fault(node_count, edges, tokens, refusal) }
 
   // Every call ends, with a plan or a refusal.
   claim terminates

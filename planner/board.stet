@@ -1,9 +1,10 @@
 // The tokens and their arrows, with the two moves that bring them nearer to their targets.
 
-import ../terms { Token, are_connected, are_distances, can_all_arrive, have_own_places, is_edge }
+import ../terms {
+  Refusal, Token, are_connected, are_distances, can_all_arrive, have_own_places, is_edge,
+}
 import ./graph { Graph, Node }
 import ./placement { Placement, TokenId, are_distinct }
-import ./request { Refusal }
 import ./route { Route }
 import ./search { Search }
 
@@ -50,6 +51,7 @@ pub fn Board.new(take graph: Graph, tokens: [Token]) -> Board fails Refusal {
   claim if fails refusal {
     refusal is :unreachable(id)
       and 0 <= id < tokens.size
+      and can_all_arrive((old graph).edges, tokens[..id])
       and not are_connected((old graph).edges, tokens[id].start, tokens[id].target)
   }
 

@@ -1,29 +1,10 @@
 // Checks a request where it comes in, so that the rest of the planner can trust its numbers.
 
-import ../terms { Edge, Token, have_own_places, is_well_formed }
-
-// Why a request has no plan. Each number is a position in the request's edges or tokens.
-pub type Refusal =
-  | edge_off_graph(Int)
-  | token_off_graph(Int)
-  | shared_start(Int, Int)
-  | shared_target(Int, Int)
-  | unreachable(Int)
-
-pub Refusal is Shown {
-  fn text(self) -> Text {
-    match self {
-      :edge_off_graph(edge) => "edge {edge} names a node that isn't in the graph"
-      :token_off_graph(token) => "token {token} names a node that isn't in the graph"
-      :shared_start(first, second) => "tokens {first} and {second} start on the same node"
-      :shared_target(first, second) => "tokens {first} and {second} have the same target"
-      :unreachable(token) => "token {token} has its target in a different piece of the graph"
-    }
-  }
-}
+import ../terms { Edge, Refusal, Token, have_own_places, is_first_fault, is_well_formed }
 
 pub fn check(node_count: Size, edges: [Edge], tokens: [Token]) fails Refusal {
   claim succeeds == is_well_formed(node_count, edges, tokens)
+  claim if fails refusal { is_first_fault(node_count, edges, tokens, refusal) }
   claim never fails :unreachable(_)
 
   for index, (a, b) in edges {
@@ -35,6 +16,7 @@ pub fn check(node_count: Size, edges: [Edge], tokens: [Token]) fails Refusal {
 
 fn check_tokens(node_count: Size, tokens: [Token]) fails Refusal {
   claim succeeds == have_own_places(node_count, tokens)
+  claim if fails refusal { is_first_fault(node_count, [], tokens, refusal) }
   claim never fails :unreachable(_)
 
   var by_start = Map<Int, Size>(), by_target = Map<Int, Size>()
