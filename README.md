@@ -63,6 +63,9 @@ The method aims for few swaps, and **the rounds can be far from the fewest**, be
 | 1,000 × 1,000 grid, with short trips | 1,500,000 | 1,000,000 | 6 | 1.4 s |
 | binary tree of 10,000, shuffled | 135,387 | 102,849 | 17,428 | 0.4 s |
 | line of 2,000, reversed | 1,999,000 | 1,000,000 | 1,986,880 | 0.4 s |
+| line of a million, shifted by one | 999,999 | 999,999 | 999,999 | 0.9 s |
+| star of 10,000, shuffled | 10,007 | 9,999 | 10,007 | 0.5 s |
+| graph of two joined halves of 500, shuffled | 1,073 | 742 | 504 | 0.2 s |
 
 Those come from bench/main.stet. Each token costs a search of the nodes that are nearer to its target than it is, and memory for those on its shortest paths. So long trips on a large graph are costly: a shuffled 250 × 250 grid took 50 s and 4 GB.
 
@@ -82,6 +85,7 @@ These hold for every request. They're claims on `plan` in tokenswap.stet, in wor
 
 ## What's only tested
 
+- The sizes in the table above. test/large.sh reads them from this page, and fails if a plan's swaps or rounds differ by more than 5%.
 - The wording of refusals.
 - That a token has all its arrows, which of them it takes, and that each swap gets its earliest round. These affect only how short a plan is.
 

@@ -1,4 +1,5 @@
-// Times large requests of several shapes, and replays each plan to see that it works.
+// Times large requests of several shapes, and replays each plan to see that it works. It prints
+// the rows of the table in README.md, and test/large.sh compares the two.
 
 import random
 import tokenswap { Edge, Swap, Token }
@@ -49,22 +50,26 @@ fn measure(name: Str, edges: [Edge], tokens: [Token]) {
     panic("the rounds don't work")
   }
 
-  sizes = "{plan.swaps.size} swaps (bound {plan.lower_bound}) in {plan.rounds.size} rounds"
-  Console.print("{name}: {sizes}, {elapsed.ms()} ms")
+  sizes = [plan.swaps.size, plan.lower_bound, plan.rounds.size].map(size => size.with_commas())
+  Console.print("| {name} | {sizes.join(" | ")} | {elapsed.float_seconds().to_fixed(2)} s |")
 }
 
 fn main() {
   million = 1_000_000
-  measure("30 x 30 grid, shuffled", grid(30, 30), shuffled(900))
-  measure("100 x 100 grid, shuffled", grid(100, 100), shuffled(10_000))
-  measure("1000 x 1000 grid, short trips", grid(1000, 1000), tokens_by(million, node => node ^ 3))
+  measure("30 × 30 grid, shuffled", grid(30, 30), shuffled(900))
+  measure("100 × 100 grid, shuffled", grid(100, 100), shuffled(10_000))
+  measure(
+    "1,000 × 1,000 grid, with short trips",
+    grid(1000, 1000),
+    tokens_by(million, node => node ^ 3),
+  )
   measure("line of 2,000, reversed", grid(2000, 1), tokens_by(2000, node => 1999 - node))
   measure(
-    "line of a million, shifted",
+    "line of a million, shifted by one",
     grid(million, 1),
     tokens_by(million, node => (node + 1) % million),
   )
   measure("binary tree of 10,000, shuffled", tree(10_000, node => (node - 1) / 2), shuffled(10_000))
   measure("star of 10,000, shuffled", tree(10_000, _ => 0), shuffled(10_000))
-  measure("two joined halves of 500, shuffled", two_halves(500), shuffled(1000))
+  measure("graph of two joined halves of 500, shuffled", two_halves(500), shuffled(1000))
 }

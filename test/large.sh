@@ -5,4 +5,33 @@ set -e
 folder=$(mktemp -d)
 trap 'rm -r "$folder"' EXIT
 stet build bench/main.stet -o "$folder/bench"
-"$folder/bench"
+"$folder/bench" > "$folder/rows"
+cat "$folder/rows"
+
+# README.md has to report the same requests, with the same lower bounds, and with swaps and rounds
+# that are within 5%. The requests never vary, so only a change to the planner can move these.
+awk -F ' *[|] *' '
+  function complain(message) { print message; failed = 1 }
+  function number(cell) { gsub(",", "", cell); return cell + 0 }
+  function compare(what, column, percent,    found, expected) {
+    found = number($column)
+    expected = number(reported[column])
+    if (100 * found > (100 + percent) * expected || 100 * found < (100 - percent) * expected)
+      complain($2 ": " $column " for the " what ", where README.md reports " reported[column])
+  }
+
+  FILENAME == "README.md" { if ($3 ~ /^[0-9,]+$/) rows[$2] = $0; next }
+  !($2 in rows) { complain($2 ": README.md has no such row"); next }
+  {
+    split(rows[$2], reported)
+    delete rows[$2]
+    compare("swaps", 3, 5)
+    compare("lower bound", 4, 0)
+    compare("rounds", 5, 5)
+  }
+
+  END {
+    for (name in rows) complain(name ": the benchmark has no such request")
+    exit failed
+  }
+' README.md "$folder/rows"
