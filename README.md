@@ -85,7 +85,7 @@ These hold for every request. They're claims on `plan` in tokenswap.stet, in wor
 
 ## What's only tested
 
-- The sizes in the table above. test/large.sh reads them from this page, and fails if a plan's swaps or rounds differ by more than 5%.
+- The sizes in the table above. test/large.sh reads them from this page, and fails if a plan's swaps or rounds differ by more than 5%. tests/sizes.tests also lets no plan grow by more than 5% on shuffles of a tree of 500, a ring of 100 and a half-empty grid.
 - The wording of refusals.
 - That a token has all its arrows, which of them it takes, and that each swap gets its earliest round. These affect only how short a plan is.
 

@@ -1,19 +1,7 @@
 import random
 import tokenswap { Edge, Token }
 import ./model
-
-fn line(node_count: Size) -> List<Edge> { List.filled_by(node_count - 1, node => (node, node + 1)) }
-
-// A token on each node, which belongs on `targets[node]`.
-fn tokens_to(targets: [Int]) -> List<Token> {
-  List.filled_by(targets.size, node => Token { start: node, target: targets[node] })
-}
-
-fn shuffled_nodes(node_count: Size, edit rng: random.Rng) -> List<Int> {
-  var nodes = List.filled_by(node_count, node => Int(node))
-  rng.shuffle(edit nodes)
-  nodes
-}
+import ./requests { line, shuffled_nodes, tokens_to }
 
 fn expect_right_answer(node_count: Size, edges: [Edge], tokens: [Token]) {
   if tokens.find_where(token => model.distance(edges, token) is none) is some(id) {

@@ -1,0 +1,64 @@
+// Holds plans of a few hundred nodes near the sizes that were measured for them. The proofs allow
+// far longer ones, so they wouldn't notice if the solver began to choose its moves badly.
+
+import random
+import tokenswap { Edge }
+import ./requests { line, shuffled_nodes, tokens_to }
+
+// `measured` has the swaps and rounds of each seed's shuffle, and a plan may have 5% more. Each is
+// held by itself, since one shuffle of a ring can get much worse while the total hardly moves.
+fn expect_no_longer(node_count: Size, edges: [Edge], token_count: Size, measured: [(Int, Int)]) {
+  for seed, (swaps, rounds) in measured {
+    var rng = random.new(u64(seed)), tokens = tokens_to(shuffled_nodes(node_count, edit rng))
+    while tokens.size > token_count { _ = tokens.remove(rng.below(tokens.size)) }
+    plan = tokenswap.plan(node_count, edges, tokens)
+    expect plan.swaps.size <= swaps * 105 / 100
+    expect plan.rounds.size <= rounds * 105 / 100
+  }
+}
+
+test "plans stay short on a tree of 500" {
+  var rng = random.new(1)
+  tree: List<Edge> = List.filled_by(499, node => (node + 1, rng.below(node + 1)))
+  measured = [
+    (3171, 517),
+    (3268, 617),
+    (3286, 585),
+    (3179, 543),
+    (3108, 524),
+    (3190, 517),
+    (3156, 551),
+    (3186, 574),
+  ]
+  expect_no_longer(500, tree, 500, measured)
+}
+
+test "plans stay short on a ring of 100" {
+  measured = [
+    (1702, 292),
+    (2232, 582),
+    (2214, 425),
+    (1659, 170),
+    (1966, 300),
+    (2047, 406),
+    (1778, 241),
+    (1897, 285),
+  ]
+  expect_no_longer(100, line(100) + [(99, 0)], 100, measured)
+}
+
+test "plans stay short on a 16 by 16 grid that's half empty" {
+  across = line(256).filter(((_, right)) => right % 16 > 0)
+  down: List<Edge> = List.filled_by(240, node => (node, node + 16))
+  measured = [
+    (1214, 73),
+    (1240, 51),
+    (1210, 57),
+    (1235, 55),
+    (1260, 59),
+    (1239, 68),
+    (1147, 49),
+    (1211, 61),
+  ]
+  expect_no_longer(256, across + down, 128, measured)
+}
