@@ -77,6 +77,7 @@ These hold for every request. They're claims on `plan` in tokenswap.stet, in wor
 - Replaying the swaps puts every token on its target.
 - The rounds hold those same swaps, and replaying them puts every token on its target too.
 - No node appears twice in one round, and no round is empty.
+- Each node makes its swaps in the same order in `rounds` as in `swaps`, and each swap is in the earliest round that this order allows. Other swaps might need fewer rounds.
 - A well-formed request is refused as unreachable exactly when some token's target lies in a different connected piece, and the refusal names such a token. Every other well-formed request gets a plan, and no malformed one does.
 - Every refusal names a fault that the request really has, and of several it names the first: edges before tokens, each in the order given, and an unreachable target last.
 - The distances are the true ones, the lower bound is half their total, and no sequence of swaps can do the job in fewer.
@@ -87,6 +88,6 @@ These hold for every request. They're claims on `plan` in tokenswap.stet, in wor
 
 - The sizes in the table above. test/large.sh reads them from this page, and fails if a plan's swaps or rounds differ by more than 5%. tests/sizes.tests also lets no plan grow by more than 5% on shuffles of a tree of 500, a ring of 100 and a half-empty grid.
 - The wording of refusals.
-- That a token has all its arrows, which of them it takes, and that each swap gets its earliest round. These affect only how short a plan is.
+- That a token has all its arrows, and which of them it takes. These affect only how short a plan is.
 
 The tests also replay plans on a plain model, and compare them with the best plan for every arrangement on every graph of four nodes. A negative `node_count` doesn't fit its type, which is checked in the caller as it runs.

@@ -152,3 +152,17 @@ pub spec fn can_run_together(round: [Swap]) -> Bool {
     every i in 0..j { are_apart(round[i], round[j]) }
   }
 }
+
+// The swaps that a node takes part in, in order.
+pub spec fn swaps_on(swaps: [Swap], node: Int) -> [Swap] {
+  swaps.filter(swap => swap.0 == node or swap.1 == node)
+}
+
+// Each swap after the first round shares a node with one in the round just before it.
+pub spec fn none_can_run_sooner(rounds: [List<Swap>]) -> Bool {
+  every at in 1..rounds.size {
+    every swap in rounds[at] {
+      any earlier in rounds[at - 1] { not are_apart(earlier, swap) }
+    }
+  }
+}

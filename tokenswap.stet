@@ -11,7 +11,7 @@ import ./planner/rounds
 import ./planner/solver
 import ./terms {
   are_connected, are_distances, bring_home, can_all_arrive, can_run_together, in_order,
-  is_first_fault, is_well_formed, use_edges,
+  is_first_fault, is_well_formed, none_can_run_sooner, swaps_on, use_edges,
 }
 
 pub type Edge = terms.Edge
@@ -47,6 +47,14 @@ pub fn plan(node_count: Size, edges: [Edge], tokens: [Token]) -> Plan fails Refu
   // No round is empty, or has a node twice.
   claim if succeeds {
     every round in result.rounds { not round.is_empty() and can_run_together(round) }
+  }
+
+  // Each node makes its swaps in the same order either way, and each swap is in the earliest round
+  // that this order allows.
+  claim if succeeds {
+    none_can_run_sooner(result.rounds) and every node: Int {
+      swaps_on(in_order(result.rounds), node) == swaps_on(result.swaps, node)
+    }
   }
 
   // The lower bound is half the total of the true distances, and no swaps can do the job in fewer.

@@ -1,6 +1,9 @@
 // Packs a sequence of swaps into rounds that can run together.
 
-import ../terms { Swap, after_swaps, are_apart, are_in_range, can_run_together, in_order }
+import ../terms {
+  Swap, after_swaps, are_apart, are_in_range, can_run_together, in_order, none_can_run_sooner,
+  swaps_on,
+}
 
 // Puts each swap in the first round that comes after all the earlier swaps on its two nodes.
 pub fn pack(node_count: Size, swaps: [Swap]) -> List<List<Swap>> {
@@ -10,6 +13,7 @@ pub fn pack(node_count: Size, swaps: [Swap]) -> List<List<Swap>> {
   var rounds = List<List<Swap>>(), free_from = List<Size>.filled(node_count, 0)
   for done, swap in swaps {
     invariant free_from.size == node_count and are_free(rounds, free_from)
+    invariant were_busy(rounds, free_from)
     invariant are_rounds_of(rounds, swaps[..done])
 
     at = max(free_from[swap.0], free_from[swap.1])
@@ -44,12 +48,15 @@ fn add_to_round(edit rounds: List<List<Swap>>, at: Size, swap: Swap) {
 
 pub spec fn are_rounds_of(rounds: [List<Swap>], swaps: [Swap]) -> Bool {
   are_equivalent(in_order(rounds), swaps)
+    and none_can_run_sooner(rounds)
     and every round in rounds { not round.is_empty() and can_run_together(round) }
 }
 
-// The two lists have the same swaps, and the same effect on every node.
+// The two lists have the same swaps, with the same order and the same effect on every node.
 spec fn are_equivalent(a: [Swap], b: [Swap]) -> Bool {
-  is_permutation(a, b) and every node: Int { after_swaps(a, node) == after_swaps(b, node) }
+  is_permutation(a, b) and every node: Int {
+    swaps_on(a, node) == swaps_on(b, node) and after_swaps(a, node) == after_swaps(b, node)
+  }
 }
 
 // No round uses a node from its `free_from` on.
@@ -57,6 +64,15 @@ spec fn are_free(rounds: [List<Swap>], free_from: [Size]) -> Bool {
   (every at in free_from { at <= rounds.size }) and every at, round in rounds {
     are_in_range(free_from.size, round)
       and every swap in round { at < free_from[swap.0] and at < free_from[swap.1] }
+  }
+}
+
+// The round just before a node's `free_from` does use it.
+spec fn were_busy(rounds: [List<Swap>], free_from: [Size]) -> Bool {
+  every node, at in free_from {
+    if 0 < at <= rounds.size {
+      any swap in rounds[at - 1] { swap.0 == node or swap.1 == node }
+    }
   }
 }
 
@@ -69,6 +85,12 @@ proof fn split_at_round(rounds: [List<Swap>], at: Size) {
 proof fn swap_can_wait(front: [Swap], swap: Swap, back: [Swap]) {
   require every other in back { are_apart(other, swap) }
   claim are_equivalent(front + [swap] + back, front + back + [swap])
+
+  prove every node: Int {
+    swaps_on(front + [swap] + back, node) == swaps_on(front + back + [swap], node)
+  } by {
+    prove swaps_on([swap], node).is_empty() or swaps_on(back, node).is_empty()
+  }
 
   if back.size > 0 { swap_can_wait(front, swap, back[..back.size - 1]) }
 }
