@@ -84,10 +84,12 @@ These hold for every request. They're claims on `plan` in tokenswap.stet, in wor
 - A plan has at most twice as many swaps as the total distance, and so at most four times as many as the best plan.
 - Every call ends, and none panics, unless memory runs out.
 
+One more is a claim on `Board.arrows` in planner/board.stet: before every move, each token has an arrow to every neighbor that's nearer to its target, and to no other node.
+
 ## What's only tested
 
 - The sizes in the table above. test/large.sh reads them from this page, and fails if a plan's swaps or rounds differ by more than 5%. tests/sizes.tests also lets no plan grow by more than 5% on shuffles of a tree of 500, a ring of 100 and a half-empty grid.
 - The wording of refusals.
-- That a token has all its arrows, and which of them it takes. These affect only how short a plan is.
+- Which of its arrows a token takes. That affects only how short a plan is.
 
 The tests also replay plans on a plain model, and compare them with the best plan for every arrangement on every graph of four nodes. A negative `node_count` doesn't fit its type, which is checked in the caller as it runs.

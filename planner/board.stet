@@ -83,6 +83,15 @@ pub fn Board.arrows(self, node: Node) -> [Node] {
     next < @graph.node_count() and is_edge(@graph.edges, node, next)
   }
 
+  claim if @placement.occupants[node] is some(id) {
+    result == @routes[id].arrows()
+      and @routes[id].node == node
+      and @routes[id].target == @tokens[id].target
+      and @routes[id].has_true_arrows(@graph.edges)
+  } else {
+    result.is_empty()
+  }
+
   if @placement.occupants[node] is some(id) { @routes[id].arrows() } else { [] }
 }
 

@@ -1,6 +1,6 @@
 // Where one token is, and the arrows that lead from there toward its target.
 
-import ../terms { Token, are_connected, is_distance, is_edge }
+import ../terms { Edge, Token, are_connected, is_distance, is_edge, is_within }
 import ./graph { Graph, Node }
 import ./search { Layers, Search, lead_to }
 
@@ -22,10 +22,22 @@ pub spec fn Route.is_valid(self, graph: Graph) -> Bool {
     }
   }
 
+  claim if result { @has_true_arrows(graph.edges) }
+
   @node < graph.node_count()
     and @target < graph.node_count()
     and lead_to(graph.edges, @layers, @node, @target)
     and every next in @arrows() { is_edge(graph.edges, @node, next) }
+}
+
+// The token has an arrow to every neighbor that's nearer to its target, and to no other node.
+pub spec fn Route.has_true_arrows(self, edges: [Edge]) -> Bool {
+  opaque
+
+  is_distance(edges, @node, @target, @hops()) and every next: Node {
+    @arrows().has(next)
+      == (is_edge(edges, @node, next) and is_within(edges, next, @target, @hops() - 1))
+  }
 }
 
 pub fn Route.find(graph: Graph, edit search: Search, token: Token) -> Route? {

@@ -10,7 +10,7 @@ part search_proof
 pub type Layers = List<List<Node>>
 
 // From `node`, a token can hop to the last layer, and from any node of a layer to the one before
-// it, which brings it to the target.
+// it, which brings it to the target. These are the shortest paths, and none is left out.
 pub spec fn lead_to(edges: [Edge], layers: [List<Node>], node: Int, target: Int) -> Bool {
   leads_on(edges, layers, layers.size, node, target) and every hops in 0..layers.size {
     every member in layers[hops] { leads_on(edges, layers, hops, member, target) }
@@ -26,11 +26,19 @@ pub spec fn leads_on(
 ) -> Bool {
   require 0 <= hops <= layers.size
 
-  if hops == 0 { node == target } else { borders(edges, node, layers[hops - 1]) }
+  is_distance(edges, node, target, hops)
+    and if hops == 0 {
+      node == target
+    } else {
+      has_arrows_of(edges, layers[hops - 1], node, target, hops - 1)
+    }
 }
 
-pub spec fn borders(edges: [Edge], node: Int, layer: [Node]) -> Bool {
-  any next in layer { is_edge(edges, node, next) }
+// The layer has a neighbor of this node, and all of those that are within `hops` of the target.
+pub spec fn has_arrows_of(edges: [Edge], layer: [Node], node: Int, target: Int, hops: Int) -> Bool {
+  (any next in layer { is_edge(edges, node, next) }) and every next: Node {
+    if is_edge(edges, node, next) and is_within(edges, next, target, hops) { layer.has(next) }
+  }
 }
 
 const unseen = -1
@@ -158,7 +166,9 @@ fn descend(graph: Graph, distances: [Int], start: Node, target: ProofOnly<Node>)
   for hops in reverse 0..distances[start] {
     invariant layers.size == distances[start] + 1 and layers[distances[start]].has(start)
     invariant every above in hops + 1..layers.size {
-      every node in layers[above] { borders(graph.edges, node, layers[above - 1]) }
+      every node in layers[above] {
+        has_arrows_of(graph.edges, layers[above - 1], node, target, above - 1)
+      }
     }
 
     proof covers_less(graph, distances, target, distances[start] - 1, hops)
@@ -180,12 +190,12 @@ fn layer_below(
   proved require are_exact(graph, distances, target), covers(graph, distances, target, hops)
   proved require every node in layer { node < distances.size and distances[node] == hops + 1 }
   claim every node in result { node < distances.size and distances[node] == hops }
-  claim every node in layer { borders(graph.edges, node, result) }
+  claim every node in layer { has_arrows_of(graph.edges, result, node, target, hops) }
 
   var below = List<Node>()
   for done, node in layer {
     invariant every found in below { found < distances.size and distances[found] == hops }
-    invariant every i in 0..done { borders(graph.edges, layer[i], below) }
+    invariant every i in 0..done { has_arrows_of(graph.edges, below, layer[i], target, hops) }
 
     for at, neighbor in graph.neighbors[node] {
       invariant every found in below { found < distances.size and distances[found] == hops }
@@ -196,7 +206,7 @@ fn layer_below(
       if distances[neighbor] == hops { below.push(neighbor) }
     }
 
-    prove any next in graph.neighbors[node] { distances[next] == hops } by {
+    prove has_arrows_of(graph.edges, below, node, target, hops) by {
       has_nearer_neighbor(graph, distances, target, node)
     }
   }

@@ -71,6 +71,11 @@ proof fn has_nearer_neighbor(graph: Graph, distances: [Int], target: Node, node:
   require are_exact(graph, distances, target), node < distances.size, distances[node] > 0
   require covers(graph, distances, target, distances[node] - 1)
   claim any next in graph.neighbors[node] { distances[next] == distances[node] - 1 }
+  claim every next in graph.neighbors[node] {
+    if is_within(graph.edges, next, target, distances[node] - 1) {
+      distances[next] == distances[node] - 1
+    }
+  }
 
   hops = distances[node] - 1
   prove every next in graph.neighbors[node] {
