@@ -7,6 +7,7 @@ pub fn expect_valid(node_count: Size, edges: [Edge], tokens: [Token], plan: Plan
 
   expect_all_home(node_count, tokens, plan.swaps)
   expect_valid_rounds(node_count, tokens, plan)
+  expect_each_swap_helps(node_count, edges, tokens, plan.swaps)
 
   distances = tokens.filter_map(token => distance(edges, token))
   total = distances.sum()
@@ -34,6 +35,22 @@ fn expect_all_home(node_count: Size, tokens: [Token], swaps: [Swap]) {
   for token in tokens { cells[token.start] = token }
   for (a, b) in swaps { cells.swap(a, b) }
   for token in tokens { expect cells[token.target] == token }
+}
+
+// Whether it's a nudge or part of a rotation, a swap takes some token along one of its arrows.
+fn expect_each_swap_helps(node_count: Size, edges: [Edge], tokens: [Token], swaps: [Swap]) {
+  var targets = List<Int?>.filled(node_count, none)
+  for token in tokens { targets[token.start] = token.target }
+  for (a, b) in swaps {
+    expect gets_nearer(edges, a, b, targets[a]) or gets_nearer(edges, b, a, targets[b])
+    targets.swap(a, b)
+  }
+}
+
+fn gets_nearer(edges: [Edge], from: Int, to: Int, bound_for: Int?) -> Bool {
+  bound_for is some(target)
+    and distance(edges, Token { start: to, target }) is some(after)
+    and distance(edges, Token { start: from, target }) == after + 1
 }
 
 // How far a token is from its target, or none if that's in another piece.
