@@ -89,7 +89,8 @@ One more is a claim on `Board.arrows` in planner/board.stet: before every move, 
 ## What's only tested
 
 - The sizes in the table above. test/large.sh reads them from this page, and fails if a plan's swaps or rounds differ by more than 5%. tests/sizes.tests also lets no plan grow by more than 5% on shuffles of a tree of 500, a ring of 100 and a half-empty grid.
-- The wording of refusals.
+- That repeating an edge, or joining a node to itself, leaves the plan the same.
+- The wording of refusals, and the plan in the example.
 - That every swap brings some token nearer, and which of its arrows a token takes. These affect only how short a plan is.
 
 The tests also replay plans on a plain model, and compare them with the best plan for every arrangement on every graph of four nodes. A negative `node_count` doesn't fit its type, which is checked in the caller as it runs.

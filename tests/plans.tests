@@ -12,6 +12,12 @@ fn expect_right_answer(node_count: Size, edges: [Edge], tokens: [Token]) {
   }
 }
 
+test "the README's example gives the plan that it shows" {
+  plan = tokenswap.plan(4, line(4), [Token { start: 0, target: 3 }, Token { start: 3, target: 0 }])
+  expect plan.swaps.size == 5 and plan.lower_bound == 3
+  expect plan.rounds == [[(0, 1), (3, 2)], [(1, 2)], [(1, 0), (2, 3)]]
+}
+
 test "there's nothing to do if there are no tokens, or all are home" {
   expect tokenswap.plan(0, [], []).swaps == []
   expect tokenswap.plan(3, line(3), []).swaps == []
@@ -95,4 +101,17 @@ test "on a line, only tokens that are out of order trade places, which is the fe
   }
 
   expect tokenswap.plan(node_count, line(node_count), tokens_to(targets)).swaps.size == inversions
+}
+
+test "repeated edges, and those that join a node to itself, don't change the plan" (
+  node_count: NodeCount,
+  seed: u64,
+) {
+  var rng = random.new(seed), edges = line(node_count)
+  for _ in 0..node_count { edges.push((rng.below(node_count), rng.below(node_count))) }
+  var cluttered = copy edges
+  for (a, b) in edges { cluttered.push([(a, b), (b, a), (a, a)][rng.below(3)]) }
+
+  tokens = tokens_to(shuffled_nodes(node_count, edit rng))
+  expect tokenswap.plan(node_count, cluttered, tokens) == tokenswap.plan(node_count, edges, tokens)
 }
