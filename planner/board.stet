@@ -64,9 +64,6 @@ pub fn Board.new(take graph: Graph, tokens: [Token]) -> Board fails Refusal {
 
   var search = Search(graph), routes = List<Route>(), travelers = Set<TokenId>()
   for id, token in tokens {
-    invariant search.suits(graph) and are_routes_for(graph, tokens[..id], routes)
-    invariant lists_travelers(travelers, routes)
-
     route = Route.find(graph, edit search, token) else fail :unreachable(id)
     if not route.is_home() { travelers.add(id) }
     routes.push(route)

@@ -21,6 +21,7 @@ fn check_tokens(node_count: Size, tokens: [Token]) fails Refusal {
 
   var by_start = Map<Int, Size>(), by_target = Map<Int, Size>()
   for index, Token { start, target } in tokens {
+    // The earlier tokens have no fault, so any that this one has is the first.
     invariant have_own_places(node_count, tokens[..index])
     invariant every i in 0..index {
       by_start.has(tokens[i].start) and by_target.has(tokens[i].target)

@@ -164,7 +164,6 @@ fn descend(graph: Graph, distances: [Int], start: Node, target: ProofOnly<Node>)
   var layers = List.filled(distances[start] + 1, List<Node>())
   layers[distances[start]].push(start)
   for hops in reverse 0..distances[start] {
-    invariant layers.size == distances[start] + 1 and layers[distances[start]].has(start)
     invariant every above in hops + 1..layers.size {
       every node in layers[above] {
         has_arrows_of(graph.edges, layers[above - 1], node, target, above - 1)
@@ -198,7 +197,6 @@ fn layer_below(
     invariant every i in 0..done { has_arrows_of(graph.edges, below, layer[i], target, hops) }
 
     for at, neighbor in graph.neighbors[node] {
-      invariant every found in below { found < distances.size and distances[found] == hops }
       invariant every next in graph.neighbors[node][..at] {
         distances[next] != hops or below.has(next)
       }
