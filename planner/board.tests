@@ -1,5 +1,9 @@
+import ./request
+
 fn board_of(edges: [(Int, Int)], trips: [(Int, Int)]) -> Board {
-  Board(Graph(3, edges), trips.map(((start, target)) => Token { start, target }))
+  tokens = trips.map(((start, target)) => Token { start, target })
+  request.check(3, edges, tokens)
+  Board(Graph(3, edges), tokens)
 }
 
 test "rotating a loop of three arrows brings three tokens home in two swaps" {
