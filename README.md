@@ -80,11 +80,13 @@ These hold for every request. They're claims on `plan` in tokenswap.stet, in wor
 - Each node makes its swaps in the same order in `rounds` as in `swaps`, and each swap is in the earliest round that this order allows. Other swaps might need fewer rounds.
 - A well-formed request is refused as unreachable exactly when some token's target lies in a different connected piece, and the refusal names such a token. Every other well-formed request gets a plan, and no malformed one does.
 - Every refusal names a fault that the request really has, and of several it names the first: edges before tokens, each in the order given, and an unreachable target last.
-- The distances are the true ones, the lower bound is half their total, and no sequence of swaps can do the job in fewer.
+- The distances are the true ones, the lower bound is half their total rounded up, and no sequence of swaps can do the job in fewer.
 - A plan has at most twice as many swaps as the total distance, and so at most four times as many as the best plan.
 - Every call ends, and none panics, unless memory runs out.
 
 One more is a claim on `Board.arrows` in planner/board.stet: before every move, each token has an arrow to every neighbor that's nearer to its target, and to no other node.
+
+The proofs stop at what a plan holds. They don't limit time or memory, or compare the number of rounds with the fewest possible.
 
 ## What's only tested
 
@@ -94,3 +96,5 @@ One more is a claim on `Board.arrows` in planner/board.stet: before every move, 
 - That every swap brings some token nearer, and which of its arrows a token takes. These affect only how short a plan is.
 
 The tests also replay plans on a plain model, and compare them with the best plan for every arrangement on every graph of four nodes. A negative `node_count` doesn't fit its type, which is checked in the caller as it runs.
+
+The times and the memory above were measured by hand. The only check on them is that test/large.sh has to finish within a script's limit of ten minutes.
