@@ -3,7 +3,7 @@
 
 import random
 import tokenswap { Edge }
-import ./requests { line, shuffled_nodes, tokens_to }
+import ./requests { grid, line, shuffled_nodes, tokens_to }
 
 // `measured` has the swaps and rounds of each seed's shuffle, and a plan may have 5% more. Each is
 // held by itself, since one shuffle of a ring can get much worse while the total hardly moves.
@@ -48,8 +48,6 @@ test "plans stay short on a ring of 100" {
 }
 
 test "plans stay short on a 16 by 16 grid that's half empty" {
-  across = line(256).filter(((_, right)) => right % 16 > 0)
-  down: List<Edge> = List.filled_by(240, node => (node, node + 16))
   measured = [
     (1214, 73),
     (1240, 51),
@@ -60,5 +58,5 @@ test "plans stay short on a 16 by 16 grid that's half empty" {
     (1147, 49),
     (1211, 61),
   ]
-  expect_no_longer(256, across + down, 128, measured)
+  expect_no_longer(256, grid(16), 128, measured)
 }
