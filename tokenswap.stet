@@ -8,6 +8,7 @@ import ./planner/bound
 import ./planner/graph { Graph }
 import ./planner/request
 import ./planner/rounds
+import ./planner/search { Search }
 import ./planner/solver
 import ./terms {
   are_connected, are_distances, bring_home, can_all_arrive, can_run_together, in_order,
@@ -85,6 +86,9 @@ pub fn plan(node_count: Size, edges: [Edge], tokens: [Token]) -> Plan fails Refu
 
   // A refusal names a fault that the request really has, and of several it names the first.
   claim if fails refusal { is_first_fault(node_count, edges, tokens, refusal) }
+
+  // A refusal comes before any search for a token's paths, which is where the time and memory go.
+  claim if fails { Search.shortest_paths never called }
 
   // Every call ends, with a plan or a refusal.
   claim terminates
