@@ -80,6 +80,7 @@ These hold for every request. They're claims on `plan` in tokenswap.stet, in wor
 - Each node makes its swaps in the same order in `rounds` as in `swaps`, and each swap is in the earliest round that this order allows. Other swaps might need fewer rounds.
 - A well-formed request is refused as unreachable exactly when some token's target lies in a different connected piece, and the refusal names such a token. Every other well-formed request gets a plan, and no malformed one does.
 - Every refusal names a fault that the request really has, and of several it names the first: edges before tokens, each in the order given, and an unreachable target last.
+- A refusal comes before any search for a token's shortest paths, which is the costly part of planning.
 - The distances are the true ones, the lower bound is half their total rounded up, and no sequence of swaps can do the job in fewer.
 - A plan has at most twice as many swaps as the total distance, and so at most four times as many as the best plan.
 - Every call ends, and none panics, unless memory runs out.

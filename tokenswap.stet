@@ -6,6 +6,7 @@ pub module
 import ./planner/board { Board }
 import ./planner/bound
 import ./planner/graph { Graph }
+import ./planner/pieces
 import ./planner/request
 import ./planner/rounds
 import ./planner/search { Search }
@@ -95,7 +96,10 @@ pub fn plan(node_count: Size, edges: [Edge], tokens: [Token]) -> Plan fails Refu
   claim never panics
 
   request.check(node_count, edges, tokens)
-  var board = Board(Graph(node_count, edges), tokens)
+  graph = Graph(node_count, edges)
+  pieces.check(graph, tokens)
+
+  var board = Board(graph, tokens)
   distances = board.routes.map(route => Int(route.hops()))
   prove every other: List<Swap> {
     if use_edges(other, edges) and bring_home(other, tokens) { distances.sum() <= 2 * other.size }

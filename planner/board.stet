@@ -1,8 +1,6 @@
 // The tokens and their arrows, with the two moves that bring them nearer to their targets.
 
-import ../terms {
-  Refusal, Token, are_connected, are_distances, can_all_arrive, have_own_places, is_edge,
-}
+import ../terms { Token, are_distances, can_all_arrive, have_own_places, is_edge }
 import ./graph { Graph, Node }
 import ./placement { Placement, TokenId, are_distinct }
 import ./route { Route }
@@ -45,26 +43,16 @@ pub spec fn Board.has_gained_on(self, earlier: Board) -> Bool {
   0 < @placement.swaps.size - earlier.placement.swaps.size <= debt(earlier.routes) - debt(@routes)
 }
 
-pub fn Board.new(take graph: Graph, tokens: [Token]) -> Board fails Refusal {
-  proved require have_own_places(graph.node_count(), tokens)
-  claim succeeds == can_all_arrive((old graph).edges, tokens)
-  claim if fails refusal {
-    refusal is :unreachable(id)
-      and 0 <= id < tokens.size
-      and can_all_arrive((old graph).edges, tokens[..id])
-      and not are_connected((old graph).edges, tokens[id].start, tokens[id].target)
-  }
-
-  claim if succeeds {
-    result.graph.edges == (old graph).edges
-      and result.tokens == tokens
-      and result.placement.swaps.is_empty()
-      and are_distances(result.graph.edges, tokens, result.routes.map(route => Int(route.hops())))
-  }
+pub fn Board.new(take graph: Graph, tokens: [Token]) -> Board {
+  proved require have_own_places(graph.node_count(), tokens), can_all_arrive(graph.edges, tokens)
+  claim result.graph.edges == (old graph).edges
+    and result.tokens == tokens
+    and result.placement.swaps.is_empty()
+    and are_distances(result.graph.edges, tokens, result.routes.map(route => Int(route.hops())))
 
   var search = Search(graph), routes = List<Route>(), travelers = Set<TokenId>()
   for id, token in tokens {
-    route = Route.find(graph, edit search, token) else fail :unreachable(id)
+    route = Route.find(graph, edit search, token)
     if not route.is_home() { travelers.add(id) }
     routes.push(route)
   }

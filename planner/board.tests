@@ -1,9 +1,12 @@
+import ./pieces
 import ./request
 
 fn board_of(edges: [(Int, Int)], trips: [(Int, Int)]) -> Board {
   tokens = trips.map(((start, target)) => Token { start, target })
   request.check(3, edges, tokens)
-  Board(Graph(3, edges), tokens)
+  graph = Graph(3, edges)
+  pieces.check(graph, tokens)
+  Board(graph, tokens)
 }
 
 test "rotating a loop of three arrows brings three tokens home in two swaps" {
@@ -19,8 +22,4 @@ test "a token that's nudged aside sets out for home again" {
   board.nudge(0, 1)
   expect board.travelers == Set.of([0, 1])
   expect board.arrows(0) == [1] and board.arrows(1) == [2]
-}
-
-test "the first token that can't arrive is named" {
-  expect board_of([(0, 1)], [(0, 1), (1, 2), (2, 0)]) fails :unreachable(1)
 }

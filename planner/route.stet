@@ -40,19 +40,15 @@ pub spec fn Route.has_true_arrows(self, edges: [Edge]) -> Bool {
   }
 }
 
-pub fn Route.find(graph: Graph, edit search: Search, token: Token) -> Route? {
+pub fn Route.find(graph: Graph, edit search: Search, token: Token) -> Route {
   proved require search.suits(graph)
   proved require 0 <= token.start < graph.node_count(), 0 <= token.target < graph.node_count()
+  proved require are_connected(graph.edges, token.start, token.target)
   claim search.suits(graph)
-  claim (result is not none) == are_connected(graph.edges, token.start, token.target)
-  claim if result is some(route) {
-    route.is_valid(graph)
-      and route.node == token.start
-      and route.target == token.target
-      and is_distance(graph.edges, token.start, token.target, route.hops())
-  }
+  claim result.is_valid(graph) and result.node == token.start and result.target == token.target
+  claim is_distance(graph.edges, token.start, token.target, result.hops())
 
-  layers = try search.shortest_paths(graph, token.start, token.target)
+  layers = search.shortest_paths(graph, token.start, token.target)
   var route = Route { node: token.start, target: token.target, layers }
   route.aim(graph)
   route

@@ -4,7 +4,7 @@
 test "the arrows follow a token home, and back there after a nudge" {
   graph = Graph(6, [(0, 1), (1, 2), (3, 4), (4, 5), (0, 3), (1, 4), (2, 5)])
   var search = Search(graph)
-  var route = Route.find(graph, edit search, Token { start: 0, target: 5 }) else panic("no route")
+  var route = Route.find(graph, edit search, Token { start: 0, target: 5 })
   expect route.hops() == 3 and route.arrows() == [1, 3]
 
   // Node 2 is as near to the target as 4 is, but it isn't beside 3.

@@ -56,22 +56,13 @@ pub fn Search.new(graph: Graph) -> Search {
 pub spec fn Search.suits(self, graph: Graph) -> Bool { @distances.size == graph.neighbors.size }
 
 // Returns the shortest paths from start to target, leaving out start itself.
-pub fn Search.shortest_paths(edit self, graph: Graph, start: Node, target: Node) -> Layers? {
+pub fn Search.shortest_paths(edit self, graph: Graph, start: Node, target: Node) -> Layers {
   proved require @suits(graph), start < graph.node_count(), target < graph.node_count()
-  claim @suits(graph)
-  claim (result is not none) == are_connected(graph.edges, start, target)
-  claim if result is some(layers) {
-    is_distance(graph.edges, start, target, layers.size)
-      and lead_to(graph.edges, layers, start, target)
-  }
+  proved require are_connected(graph.edges, start, target)
+  claim @suits(graph) and lead_to(graph.edges, result, start, target)
 
   visited = spread(graph, edit @distances, start, target)
-  layers = if @distances[start] == unseen {
-    none
-  } else {
-    some(descend(graph, @distances, start, proof_only(target)))
-  }
-
+  layers = descend(graph, @distances, start, proof_only(target))
   forget(edit @distances, visited)
   layers
 }
@@ -89,16 +80,16 @@ fn forget(edit distances: List<Int>, visited: [Node]) {
   }
 }
 
-// Writes down distances to the target, nearest first, until start has one or the target's whole
-// piece does. Returns the nodes that got one.
+// Writes down distances to the target, nearest first, until start has one. Returns the nodes that
+// got one.
 fn spread(graph: Graph, edit distances: List<Int>, start: Node, target: Node) -> List<Node> {
   proved require distances.size == graph.node_count(),
     start < distances.size,
     target < distances.size
   proved require every distance in distances { distance == unseen }
+  proved require are_connected(graph.edges, start, target)
   claim are_exact(graph, distances, target) and lists_seen(result, distances)
-  claim covers(graph, distances, target, distances[start] - 1)
-  claim if distances[start] == unseen { not are_connected(graph.edges, start, target) }
+  claim distances[start] != unseen and covers(graph, distances, target, distances[start] - 1)
 
   var queue: List<Node> = [target], done: Size = 0
   distances[target] = 0
