@@ -39,3 +39,10 @@ pub fn Graph.has_edge(self, a: Node, b: Node) -> Bool {
   // Reading the shorter list keeps this quick beside a hub.
   if @neighbors[a].size <= @neighbors[b].size { @neighbors[a].has(b) } else { @neighbors[b].has(a) }
 }
+
+// How many neighbors these nodes list between them.
+pub fn Graph.total_degree(self, nodes: [Node]) -> i128 {
+  proved require every node in nodes { node < @node_count() }
+
+  nodes.sum(node => i128(@neighbors[node].size))
+}

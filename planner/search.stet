@@ -62,7 +62,7 @@ pub fn Search.shortest_paths(edit self, graph: Graph, start: Node, target: Node)
   claim @suits(graph) and lead_to(graph.edges, result, start, target)
 
   visited = spread(graph, edit @distances, start, target)
-  layers = descend(graph, @distances, start, proof_only(target))
+  layers = descend(graph, @distances, visited, start, proof_only(target))
   forget(edit @distances, visited)
   layers
 }
@@ -98,6 +98,12 @@ fn spread(graph: Graph, edit distances: List<Int>, start: Node, target: Node) ->
     decreases distances.count_of(unseen) + queue.size - done
 
     proof queue_covers(graph, distances, target, queue, done, distances[queue[done]])
+    if can_stop_at(graph, distances, queue[done], start) {
+      distances[start] = distances[queue[done]] + 1
+      queue.push(start)
+      return queue
+    }
+
     expand(graph, edit distances, edit queue, done, proof_only(target))
     done += 1
   }
@@ -110,6 +116,13 @@ fn spread(graph: Graph, edit distances: List<Int>, start: Node, target: Node) ->
   }
 
   queue
+}
+
+// Whether start has a neighbor that's as far from the target as `node`. Seeing that from start's
+// side saves reading all of a hub's edges, so it's only tried if start has fewer.
+fn can_stop_at(graph: Graph, distances: [Int], node: Node, start: Node) -> Bool {
+  graph.neighbors[start].size < graph.neighbors[node].size
+    and graph.neighbors[start].any(next => distances[next] == distances[node])
 }
 
 // Gives a distance to each unseen neighbor of the queue's next node, and queues it.
@@ -147,9 +160,15 @@ fn expand(
 }
 
 // Collects the nodes that lie downhill from start.
-fn descend(graph: Graph, distances: [Int], start: Node, target: ProofOnly<Node>) -> Layers {
-  proved require are_exact(graph, distances, target), start < distances.size
-  proved require distances[start] != unseen, covers(graph, distances, target, distances[start] - 1)
+fn descend(
+  graph: Graph,
+  distances: [Int],
+  visited: [Node],
+  start: Node,
+  target: ProofOnly<Node>,
+) -> Layers {
+  proved require are_exact(graph, distances, target), lists_seen(visited, distances)
+  proved require is_seen(distances, start), covers(graph, distances, target, distances[start] - 1)
   claim result.size == distances[start] and lead_to(graph.edges, result, start, target)
 
   var layers = List.filled(distances[start] + 1, List<Node>())
@@ -162,7 +181,7 @@ fn descend(graph: Graph, distances: [Int], start: Node, target: ProofOnly<Node>)
     }
 
     proof covers_less(graph, distances, target, distances[start] - 1, hops)
-    layers[hops] = layer_below(graph, distances, layers[hops + 1], hops, target)
+    layers[hops] = layer_below(graph, distances, visited, layers[hops + 1], hops, target)
   }
 
   _ = layers.pop()
@@ -173,35 +192,65 @@ fn descend(graph: Graph, distances: [Int], start: Node, target: ProofOnly<Node>)
 fn layer_below(
   graph: Graph,
   distances: [Int],
+  visited: [Node],
   layer: [Node],
   hops: Size,
   target: ProofOnly<Node>,
 ) -> List<Node> {
   proved require are_exact(graph, distances, target), covers(graph, distances, target, hops)
+  proved require lists_seen(visited, distances)
   proved require every node in layer { node < distances.size and distances[node] == hops + 1 }
   claim every node in result { node < distances.size and distances[node] == hops }
   claim every node in layer { has_arrows_of(graph.edges, result, node, target, hops) }
 
-  var below = List<Node>()
-  for done, node in layer {
-    invariant every found in below { found < distances.size and distances[found] == hops }
-    invariant every i in 0..done { has_arrows_of(graph.edges, below, layer[i], target, hops) }
-
-    for at, neighbor in graph.neighbors[node] {
-      invariant every next in graph.neighbors[node][..at] {
-        distances[next] != hops or below.has(next)
-      }
-
-      if distances[neighbor] == hops { below.push(neighbor) }
-    }
-
-    prove has_arrows_of(graph.edges, below, node, target, hops) by {
-      has_nearer_neighbor(graph, distances, target, node)
-    }
+  var below = neighbors_at(graph, distances, visited, layer, hops)
+  prove every node in layer { has_arrows_of(graph.edges, below, node, target, hops) } by {
+    has_nearer_neighbor(graph, distances, target, node)
   }
 
   below.sort()
   below.dedup()
   below.shrink_to_fit()  // The layers are most of the planner's memory.
   below
+}
+
+// The layer's neighbors whose distance is `hops`, in any order, and perhaps more than once.
+fn neighbors_at(
+  graph: Graph,
+  distances: [Int],
+  visited: [Node],
+  layer: [Node],
+  hops: Size,
+) -> List<Node> {
+  proved require distances.size == graph.node_count(), lists_seen(visited, distances)
+  proved require every node in layer { node < distances.size }
+  claim every next in result {
+    next < distances.size
+      and distances[next] == hops
+      and any node in layer { is_edge(graph.edges, node, next) }
+  }
+
+  claim every node in layer {
+    every next in graph.neighbors[node] { distances[next] != hops or result.has(next) }
+  }
+
+  // A layer with a hub in it can have more edges than the whole search read. Those that matter are
+  // then quicker to find from their other ends.
+  degree = graph.total_degree(layer)
+  if degree > visited.size {
+    candidates = visited.filter(node => distances[node] == hops)
+    if graph.total_degree(candidates) < degree {
+      members = Set.of(layer)
+      return candidates.filter(next => graph.neighbors[next].any(node => members.has(node)))
+    }
+  }
+
+  var found = List<Node>()
+  for node in layer {
+    for next in graph.neighbors[node] {
+      if distances[next] == hops { found.push(next) }
+    }
+  }
+
+  found
 }
