@@ -60,3 +60,12 @@ test "plans stay short on a 16 by 16 grid that's half empty" {
   ]
   expect_no_longer(256, grid(16), 128, measured)
 }
+
+test "the rotations that turn a ring of 200 by a quarter overlap" {
+  tokens = tokens_to(List.filled_by(200, node => (node + 50) % 200))
+  plan = tokenswap.plan(200, line(200) + [(199, 0)], tokens)
+
+  // Each rotation can start two rounds after the one before it.
+  expect plan.swaps.size == 50 * 199
+  expect plan.rounds.size <= 199 + 2 * 49
+}
