@@ -2,7 +2,7 @@
 // far longer ones, so they wouldn't notice if the solver began to choose its moves badly.
 
 import random
-import tokenswap { Edge }
+import tokenswap { Edge, Token }
 import ./requests { grid, line, shuffled_nodes, tokens_to }
 
 // `measured` has the swaps and rounds of each seed's shuffle, and a plan may have 5% more. Each is
@@ -68,4 +68,25 @@ test "the rotations that turn a ring of 200 by a quarter overlap" {
   // Each rotation can start two rounds after the one before it.
   expect plan.swaps.size == 50 * 199
   expect plan.rounds.size <= 199 + 2 * 49
+}
+
+type RingSize = Int where 3 <= it <= 60
+
+// A rotation has fewer swaps than the ring has nodes, and a turn needs at most half that many.
+test "any turn of any ring takes under two rounds a node, however it's numbered and listed" (
+  node_count: RingSize,
+  seed: u64,
+  is_in_order: Bool,
+) {
+  var rng = random.new(seed)
+  ring = shuffled_nodes(node_count, edit rng)
+  turn = rng.below(node_count)
+  edges = List.filled_by(node_count, at => (ring[at], ring[(at + 1) % node_count]))
+  var tokens = List.filled_by(node_count, at => Token {
+    start: ring[at],
+    target: ring[(at + turn) % node_count],
+  })
+
+  if not is_in_order { rng.shuffle(edit tokens) }
+  expect tokenswap.plan(node_count, edges, tokens).rounds.size < 2 * node_count
 }
