@@ -52,20 +52,20 @@ Otherwise the call fails with a `Refusal`, whose numbers are positions in your l
 
 ## How it works
 
-Each token that isn't home has an arrow to every neighbor that's nearer to its target. The planner follows arrows until they loop or stop. It rotates a loop, which brings each token on it one step nearer. Where they stop, the last token steps forward, and nudges aside the token that's home there, if there is one. Each swap then goes in the first round after the earlier swaps on its two nodes.
+Each token that isn't home has an arrow to every neighbor that's nearer to its target. The planner follows arrows until they loop or stop. It rotates a loop, which brings each token on it one step nearer, beginning at a node that's free early so that rotations can overlap. Where they stop, the last token steps forward, and nudges aside the token that's home there, if there is one. Each swap then goes in the first round after the earlier swaps on its two nodes.
 
 The method aims for few swaps, and **the rounds can be far from the fewest**, because a token can only overtake one that's already home. That shows most on long, full lines and rings. The reversed line below could be done in 2,000 rounds.
 
 | A token on every node of a | Swaps | Lower bound | Rounds | Time |
 |-|-:|-:|-:|-:|
-| 30 × 30 grid, shuffled | 14,449 | 9,167 | 2,078 | 0.01 s |
-| 100 × 100 grid, shuffled | 521,159 | 334,256 | 32,642 | 1.1 s |
+| 30 × 30 grid, shuffled | 14,449 | 9,167 | 1,495 | 0.01 s |
+| 100 × 100 grid, shuffled | 521,159 | 334,256 | 23,266 | 1.1 s |
 | 1,000 × 1,000 grid, with short trips | 1,500,000 | 1,000,000 | 6 | 1.4 s |
 | binary tree of 10,000, shuffled | 135,387 | 102,849 | 17,428 | 0.4 s |
 | line of 2,000, reversed | 1,999,000 | 1,000,000 | 1,986,880 | 0.4 s |
 | line of a million, shifted by one | 999,999 | 999,999 | 999,999 | 0.9 s |
 | star of 10,000, shuffled | 10,007 | 9,999 | 10,007 | 0.5 s |
-| graph of two joined halves of 500, shuffled | 1,073 | 742 | 504 | 0.2 s |
+| graph of two joined halves of 500, shuffled | 1,073 | 742 | 503 | 0.2 s |
 
 Those come from bench/main.stet. Each token costs a search of the nodes that are nearer to its target than it is, and memory for those on its shortest paths. So long trips on a large graph are costly: a shuffled 250 × 250 grid took 50 s and 4 GB.
 
@@ -92,9 +92,10 @@ The proofs stop at what a plan holds. They don't limit time or memory, or compar
 ## What's only tested
 
 - The sizes in the table above. test/large.sh reads them from this page, and fails if a plan's swaps or rounds differ by more than 5%. tests/sizes.tests also lets no plan grow by more than 5% on shuffles of a tree of 500, a ring of 100 and a half-empty grid.
+- That turning a full ring takes under two rounds for each node, or four for an exact half turn.
 - That repeating an edge, or joining a node to itself, leaves the plan the same.
 - The wording of refusals, and the plan in the example.
-- That every swap brings some token nearer, and which of its arrows a token takes. These affect only how short a plan is.
+- That every swap brings some token nearer, which of its arrows a token takes, and where a rotation begins. These affect only how short a plan is.
 
 The tests also replay plans on a plain model, and compare them with the best plan for every arrangement on every graph of four nodes. A negative `node_count` doesn't fit its type, which is checked in the caller as it runs.
 

@@ -9,10 +9,12 @@ pub type TokenId = Size
 pub type Placement {
   pub readonly occupants: List<TokenId?>,
   pub readonly swaps: List<Swap>,
+  rounds_used: List<Size>,  // How many rounds it takes to make each node's swaps so far.
   pub readonly edges: ProofOnly<List<Edge>>,
   pub readonly tokens: ProofOnly<List<Token>>,
 }
   claim use_edges(@swaps, @edges)
+  claim @rounds_used.size == @occupants.size and every used in @rounds_used { used <= @swaps.size }
   // Each token is where a replay of the swaps leaves it, and nowhere else.
   claim every id in 0..@tokens.size {
     0 <= @node_of(id) < @occupants.size and @occupants[@node_of(id)] == id
@@ -38,7 +40,13 @@ pub fn Placement.new(graph: Graph, tokens: [Token]) -> Placement {
   var occupants = List<TokenId?>.filled(graph.node_count(), none)
   for id, token in tokens { occupants[token.start] = id }
 
-  Placement { occupants, swaps: [], edges: graph.edges, tokens: proof_only(tokens) }
+  Placement {
+    occupants,
+    swaps: [],
+    rounds_used: List<Size>.filled(graph.node_count(), 0),
+    edges: graph.edges,
+    tokens: proof_only(tokens),
+  }
 }
 
 pub fn Placement.token_on(self, node: Node) -> TokenId {
@@ -54,11 +62,50 @@ pub fn Placement.swap(edit self, a: Node, b: Node) {
 
   @occupants.swap(a, b)
   @swaps.push((a, b))
+  used = max(@rounds_used[a], @rounds_used[b]) + 1
+  @rounds_used[a] = used
+  @rounds_used[b] = used
 }
 
-// Moves the contents of each node to the next one, and those of the last to the first. The last
-// node's go the long way, back through all the others, which saves a swap.
+// Moves the contents of each node of a loop to the next one, and those of the last to the first.
+// The loop is cut at one edge, and the token that would cross it goes the long way, back through
+// all the others, which saves a swap.
 pub fn Placement.rotate(edit self, nodes: [Node]) {
+  proved require nodes.size > 0, are_distinct(nodes), every node in nodes { node < @occupants.size }
+  proved require every i in 1..nodes.size { is_edge(@edges, nodes[i - 1], nodes[i]) }
+  proved require is_edge(@edges, nodes[nodes.size - 1], nodes[0])
+  claim @swaps.size == old @swaps.size + nodes.size - 1 and @occupants.size == old @occupants.size
+  claim every id in 0..@tokens.size { is_rotated(nodes, 0, (old self).node_of(id), @node_of(id)) }
+
+  cut = @best_cut(nodes)
+  if cut > 0 {
+    @rotate_path(nodes[..cut])
+    @swap(nodes[nodes.size - 1], nodes[0])
+  }
+
+  @rotate_path(nodes[cut..])
+}
+
+// The position to cut a loop just before. Any would move the tokens alike, so this only affects the
+// rounds. It's best for the swaps to begin at a node that's free early and end at one that's busy
+// until late, since they can then overlap with the moves before them.
+fn Placement.best_cut(self, nodes: [Node]) -> Size {
+  proved require nodes.size > 0, every node in nodes { node < @occupants.size }
+  claim result < nodes.size
+
+  // Two nodes have just one edge between them.
+  if nodes.size == 2 { return 0 }
+
+  head_starts = List.filled_by(nodes.size, cut => {
+    before = if cut > 0 { cut - 1 } else { nodes.size - 1 }
+    @rounds_used[nodes[cut]] - @rounds_used[nodes[before]]
+  })
+
+  head_starts.find_max_by(rounds => rounds) else panic("a loop has nodes")
+}
+
+// Rotates nodes without using an edge from the last to the first.
+fn Placement.rotate_path(edit self, nodes: [Node]) {
   proved require nodes.size > 0, are_distinct(nodes), every node in nodes { node < @occupants.size }
   proved require every i in 1..nodes.size { is_edge(@edges, nodes[i - 1], nodes[i]) }
   claim @swaps.size == old @swaps.size + nodes.size - 1 and @occupants.size == old @occupants.size
