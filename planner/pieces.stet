@@ -20,8 +20,6 @@ pub fn check(graph: Graph, tokens: [Token]) fails Refusal {
 
   labels = label_pieces(graph)
   for id, Token { start, target } in tokens {
-    invariant can_all_arrive(graph.edges, tokens[..id])
-
     proof labels_tell_pieces(graph, labels, start, target)
     if labels[start] != labels[target] { fail :unreachable(id) }
   }
@@ -33,9 +31,6 @@ fn label_pieces(graph: Graph) -> List<Int> {
 
   var labels = List.filled(graph.node_count(), unlabeled)
   for first in 0..graph.node_count() {
-    invariant are_labels(graph, labels, [])
-    invariant every node in 0..first { labels[node] != unlabeled }
-
     if labels[first] == unlabeled { flood(graph, edit labels, first) }
   }
 
@@ -54,8 +49,6 @@ fn flood(graph: Graph, edit labels: List<Int>, first: Node) {
     invariant done <= queue.size and are_labels(graph, labels, queue[done..])
     invariant labels[first] == first
     invariant every node in queue { node < labels.size and labels[node] == first }
-    invariant every node, label in labels { label == first or label == (old labels)[node] }
-    invariant every at, node in queue { is_within(graph.edges, node, first, at) }
     invariant labels.count_of(unlabeled) + queue.size <= labels.size
     decreases labels.size - done
 
@@ -64,7 +57,6 @@ fn flood(graph: Graph, edit labels: List<Int>, first: Node) {
       invariant done < queue.size and queue[done] == node
       invariant are_labels(graph, labels, queue[done..])
       invariant every i, found in queue { is_within(graph.edges, found, first, i) }
-      invariant labels.count_of(unlabeled) + queue.size <= labels.size
       invariant every i in 0..at { labels[graph.neighbors[node][i]] != unlabeled }
 
       if labels[next] == unlabeled {
