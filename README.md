@@ -31,7 +31,7 @@ demo/main.stet sorts a rack of crates, and draws it after each round. Build it w
 
 ## The request
 
-`plan(node_count, edges, tokens)` is the only call. Nodes are numbered from 0. Edges go both ways, and it does no harm if one is repeated or joins a node to itself.
+`plan(node_count, edges, tokens)` is the only call. Nodes are numbered from 0, and each costs memory even if nothing names it, so renumber sparse ids first. Edges go both ways, and it does no harm if one is repeated or joins a node to itself.
 
 There may be fewer tokens than nodes. Whatever is on the other nodes may end up anywhere, so if something has to end where it is, give it a token whose target is its start.
 
@@ -54,20 +54,20 @@ Otherwise the call fails with a `Refusal`, whose numbers are positions in your l
 
 Each token that isn't home has an arrow to every neighbor that's nearer to its target. The planner follows arrows until they loop or stop. It rotates a loop, which brings each token on it one step nearer, beginning at a node that's free early so that rotations can overlap. Where they stop, the last token steps forward, and nudges aside the token that's home there, if there is one. Each swap then goes in the first round after the earlier swaps on its two nodes.
 
-The method aims for few swaps, and **the rounds can be far from the fewest**, because a token can only overtake one that's already home. That shows most on long, full lines and rings. The reversed line below could be done in 2,000 rounds.
+The method aims for few swaps, and **the rounds can be far from the fewest**. On a line, a token can only overtake one that's already home, and without that rule the reversed line below could be done in 2,000 rounds. A loop's swaps also run one after another, so a shuffle of 1,000 nodes that are all joined took 779 rounds, where two would do.
 
 | A token on every node of a | Swaps | Lower bound | Rounds | Time |
 |-|-:|-:|-:|-:|
-| 30 × 30 grid, shuffled | 14,449 | 9,167 | 1,495 | 0.01 s |
-| 100 × 100 grid, shuffled | 521,159 | 334,256 | 23,266 | 1.1 s |
-| 1,000 × 1,000 grid, with short trips | 1,500,000 | 1,000,000 | 6 | 1.4 s |
-| binary tree of 10,000, shuffled | 135,387 | 102,849 | 17,428 | 0.4 s |
-| line of 2,000, reversed | 1,999,000 | 1,000,000 | 1,986,880 | 0.4 s |
-| line of a million, shifted by one | 999,999 | 999,999 | 999,999 | 0.9 s |
-| star of 10,000, shuffled | 10,007 | 9,999 | 10,007 | 0.5 s |
-| graph of two joined halves of 500, shuffled | 1,073 | 742 | 503 | 0.2 s |
+| 30 × 30 grid, shuffled | 14,449 | 9,167 | 1,495 | 0.02 s |
+| 100 × 100 grid, shuffled | 521,159 | 334,256 | 23,266 | 1.4 s |
+| 1,000 × 1,000 grid, with short trips | 1,500,000 | 1,000,000 | 6 | 1.7 s |
+| binary tree of 10,000, shuffled | 135,387 | 102,849 | 17,428 | 0.5 s |
+| line of 2,000, reversed | 1,999,000 | 1,000,000 | 1,986,880 | 0.5 s |
+| line of a million, shifted by one | 999,999 | 999,999 | 999,999 | 1.0 s |
+| star of 10,000, shuffled | 10,007 | 9,999 | 10,007 | 0.01 s |
+| graph of two joined halves of 500, shuffled | 1,073 | 742 | 503 | 0.03 s |
 
-Those come from bench/main.stet. Each token costs a search of the nodes that are nearer to its target than it is, and memory for those on its shortest paths. So long trips on a large graph are costly: a shuffled 250 × 250 grid took 50 s and 4 GB.
+Those come from bench/main.stet. Each token can cost a search of the nodes that are nearer to its target than it is, with all their edges, and memory for those on its shortest paths. So **time can grow as tokens times edges**, even if trips are short. Shuffles took 11 s on two joined stars of 40,000 each, 41 s on a binary tree of 100,000, and 74 s and 4 GB on a 250 × 250 grid.
 
 ## What's proved
 
@@ -99,4 +99,4 @@ The proofs stop at what a plan holds. They don't limit time or memory, or compar
 
 The tests also replay plans on a plain model, and compare them with the best plan for every arrangement on every graph of four nodes. A negative `node_count` doesn't fit its type, which is checked in the caller as it runs.
 
-The times and the memory above were measured by hand. The only check on them is that test/large.sh has to finish within a script's limit of ten minutes.
+The times and the memory above were measured by hand. The only checks on them are time limits. test/large.sh has ten minutes, and tests/work.tests has 30 seconds for each of a large refusal and some requests whose trips pass a hub of 100,000 edges or more.
