@@ -41,6 +41,7 @@ There may be fewer tokens than nodes. Whatever is on the other nodes may end up 
 | `rounds` | The same swaps in groups. Those of one round can run together, once the round before has ended. |
 | `distances` | How many edges each token starts from its target. |
 | `lower_bound` | Half the total distance, rounded up. The best plan may need more swaps than this. |
+| `lower_bound_on_rounds` | The longest distance, or 0 if there are no tokens. The best plan may need more rounds than this. |
 
 Otherwise the call fails with a `Refusal`, whose numbers are positions in your lists.
 
@@ -82,6 +83,7 @@ These hold for every request. They're claims on `plan` in tokenswap.stet, in wor
 - Every refusal names a fault that the request really has, and of several it names the first: edges before tokens, each in the order given, and an unreachable target last.
 - A refusal comes before any search for a token's shortest paths, which is the costly part of planning.
 - The distances are the true ones, the lower bound is half their total rounded up, and no sequence of swaps can do the job in fewer.
+- The lower bound on rounds is the longest distance, or 0 with no tokens, and no rounds can do the job in fewer.
 - A plan has at most twice as many swaps as the total distance, and so at most four times as many as the best plan.
 - Every call ends, and none panics, unless memory runs out.
 

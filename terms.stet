@@ -134,6 +134,13 @@ pub spec fn are_distances(edges: [Edge], tokens: [Token], distances: [Int]) -> B
     and every i, token in tokens { is_distance(edges, token.start, token.target, distances[i]) }
 }
 
+// This is the longest of the distances, or 0 if there are none.
+pub spec fn is_longest(distances: [Int], longest: Int) -> Bool {
+  if distances.is_empty() { return longest == 0 }
+  (any distance in distances { distance == longest })
+    and every distance in distances { distance <= longest }
+}
+
 // Making the swaps in order puts every token on its target.
 pub spec fn bring_home(swaps: [Swap], tokens: [Token]) -> Bool {
   every token in tokens { after_swaps(swaps, token.start) == token.target }
@@ -151,6 +158,13 @@ pub spec fn can_run_together(round: [Swap]) -> Bool {
   every j in 0..round.size {
     every i in 0..j { are_apart(round[i], round[j]) }
   }
+}
+
+// The rounds can be run on this graph, and put every token on its target.
+pub spec fn do_the_job(rounds: [List<Swap>], edges: [Edge], tokens: [Token]) -> Bool {
+  use_edges(in_order(rounds), edges)
+    and bring_home(in_order(rounds), tokens)
+    and every round in rounds { can_run_together(round) }
 }
 
 // The swaps that a node takes part in, in order.

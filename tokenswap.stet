@@ -12,8 +12,8 @@ import ./planner/rounds
 import ./planner/search { Search }
 import ./planner/solver
 import ./terms {
-  are_connected, are_distances, bring_home, can_all_arrive, can_run_together, in_order,
-  is_first_fault, is_well_formed, none_can_run_sooner, swaps_on, use_edges,
+  are_connected, are_distances, bring_home, can_all_arrive, can_run_together, do_the_job, in_order,
+  is_first_fault, is_longest, is_well_formed, none_can_run_sooner, swaps_on, use_edges,
 }
 
 pub type Edge = terms.Edge
@@ -30,6 +30,8 @@ pub data Plan {
   distances: List<Int>,
   // Half the total distance, rounded up. No plan has fewer swaps, though the best may need more.
   lower_bound: Int,
+  // The longest distance, or 0 if there are no tokens. No plan has fewer rounds.
+  lower_bound_on_rounds: Int,
 }
 
 // Plans swaps that put every token on its target. The nodes are `0..node_count`, and edges go both
@@ -76,6 +78,14 @@ pub fn plan(node_count: Size, edges: [Edge], tokens: [Token]) -> Plan fails Refu
     result.swaps.size <= 2 * result.distances.sum() <= 4 * result.lower_bound
   }
 
+  // The lower bound on rounds is the longest distance, and no rounds can do the job in fewer.
+  claim if succeeds { is_longest(result.distances, result.lower_bound_on_rounds) }
+  claim if succeeds {
+    every other: List<List<Swap>> {
+      if do_the_job(other, edges, tokens) { other.size >= result.lower_bound_on_rounds }
+    }
+  }
+
   // A well-formed request is refused as unreachable exactly when some token's target lies in a
   // different piece, and otherwise gets a plan. The refusal names such a token.
   spec well_formed = is_well_formed(node_count, edges, tokens)
@@ -107,6 +117,14 @@ pub fn plan(node_count: Size, edges: [Edge], tokens: [Token]) -> Plan fails Refu
     bound.swaps_cover_the_distance(node_count, edges, tokens, distances, other)
   }
 
+  prove every other: List<List<Swap>> {
+    if do_the_job(other, edges, tokens) {
+      every distance in distances { distance <= other.size }
+    }
+  } by {
+    bound.rounds_cover_each_distance(node_count, edges, tokens, distances, other)
+  }
+
   solver.solve(edit board)
   swaps = board.placement.swaps
   Plan {
@@ -114,5 +132,6 @@ pub fn plan(node_count: Size, edges: [Edge], tokens: [Token]) -> Plan fails Refu
     rounds: rounds.pack(node_count, swaps),
     distances,
     lower_bound: bound.lower_bound(distances),
+    lower_bound_on_rounds: distances.max() else 0,
   }
 }

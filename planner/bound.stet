@@ -1,9 +1,10 @@
-// The lower bound on the number of swaps, and why nothing can beat it.
+// The lower bounds on the numbers of swaps and rounds, and why nothing can beat them.
 
 import ../terms {
-  Edge, Swap, Token, after_swaps, are_distances, bring_home, have_own_places, is_within, use_edges,
+  Edge, Swap, Token, after_swaps, are_distances, are_in_range, bring_home, can_run_together,
+  do_the_job, have_own_places, in_order, is_edge, is_well_formed, is_within, use_edges,
 }
-import ./lemmas { distance_is_least, one_more_hop }
+import ./lemmas { distance_is_least, more_hops_suffice, one_more_hop }
 
 // A swap moves at most two tokens, by one hop each, so this is half the total distance, rounded up.
 pub fn lower_bound(distances: [Int]) -> Int {
@@ -87,5 +88,60 @@ proof fn tokens_never_meet(node_count: Int, tokens: [Token], swaps: [Swap], node
 
   if swaps.last() is some(last) {
     tokens_never_meet(node_count, tokens, swaps[..swaps.size - 1], terms.after_swap(last, node))
+  }
+}
+
+// A round moves a token by one hop at most.
+pub proof fn rounds_cover_each_distance(
+  node_count: Size,
+  edges: [Edge],
+  tokens: [Token],
+  distances: [Int],
+  rounds: [List<Swap>],
+) {
+  require is_well_formed(node_count, edges, tokens)
+  require are_distances(edges, tokens, distances), do_the_job(rounds, edges, tokens)
+  claim every distance in distances { distance <= rounds.size }
+
+  prove every i, token in tokens { distances[i] <= rounds.size } by {
+    each_round_is_one_hop(node_count, edges, rounds, token.start)
+    distance_is_least(edges, token.start, token.target, distances[i], rounds.size)
+  }
+}
+
+proof fn each_round_is_one_hop(node_count: Size, edges: [Edge], rounds: [List<Swap>], start: Int) {
+  require are_in_range(node_count, edges), use_edges(in_order(rounds), edges)
+  require every round in rounds { can_run_together(round) }
+  claim is_within(edges, start, after_swaps(in_order(rounds), start), rounds.size)
+
+  if rounds.size > 0 {
+    earlier = rounds[..rounds.size - 1]
+    last = rounds[rounds.size - 1]
+    prove in_order(rounds) == in_order(earlier) + last
+    each_round_is_one_hop(node_count, edges, earlier, start)
+    one_swap_in_a_round(in_order(earlier), last, start)
+    from = after_swaps(in_order(earlier), start)
+    to = after_swaps(in_order(rounds), start)
+    if from == to {
+      more_hops_suffice(edges, start, to, earlier.size, rounds.size)
+    } else {
+      prove is_edge(edges, from, to)
+      one_more_hop(edges, start, from, to, earlier.size)
+    }
+  }
+}
+
+// Once a token has moved, it's on a node of that swap, which the round doesn't use again.
+proof fn one_swap_in_a_round(before: [Swap], round: [Swap], start: Int) {
+  require can_run_together(round)
+
+  spec from = after_swaps(before, start)
+  spec to = after_swaps(before + round, start)
+  claim from == to or is_edge(round, from, to)
+
+  if round.size > 0 {
+    earlier = round[..round.size - 1]
+    one_swap_in_a_round(before, earlier, start)
+    prove (before + round)[..before.size + round.size - 1] == before + earlier
   }
 }

@@ -13,6 +13,8 @@ pub fn expect_valid(node_count: Size, edges: [Edge], tokens: [Token], plan: Plan
   total = distances.sum()
   expect plan.distances == distances and plan.lower_bound == total / 2 + total % 2
   expect plan.lower_bound <= plan.swaps.size <= 2 * total
+  expect (distances + [0]).sorted().last() == plan.lower_bound_on_rounds
+  expect plan.lower_bound_on_rounds <= plan.rounds.size
 }
 
 fn expect_valid_rounds(node_count: Size, tokens: [Token], plan: Plan) {

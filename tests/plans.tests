@@ -51,6 +51,12 @@ test "an odd total distance is rounded up" {
   expect plan.distances == [3] and plan.lower_bound == 2 and plan.swaps.size == 3
 }
 
+test "the lower bound on rounds is the longest distance" {
+  plan = tokenswap.plan(8, line(8), tokens_to([7, 6, 5, 4, 3, 2, 1, 0]))
+  expect plan.swaps.size == 28 and plan.rounds.size == 20 and plan.lower_bound_on_rounds == 7
+  expect tokenswap.plan(5, line(5), []).lower_bound_on_rounds == 0
+}
+
 test "every arrangement on every graph of four nodes, against the best plan" {
   edges = [(0, 1), (0, 2), (0, 3), (1, 2), (1, 3), (2, 3)].filter(_ => each(true, false))
   fewest = model.fewest_swaps(4, edges)
