@@ -11,6 +11,8 @@ import ./planner/request
 import ./planner/rounds
 import ./planner/search { Search }
 import ./planner/solver
+import ./quick/check
+import ./quick/proposal
 import ./terms {
   are_connected, are_distances, bring_home, can_all_arrive, can_run_together, do_the_job, in_order,
   is_first_fault, is_longest, is_well_formed, none_can_run_sooner, swaps_on, use_edges,
@@ -34,8 +36,9 @@ pub data Plan {
   lower_bound_on_rounds: Int,
 }
 
-// Plans swaps that put every token on its target. The nodes are `0..node_count`, and edges go both
-// ways. A node that no token starts on is empty, or holds something that may end up anywhere.
+// Makes the ordinary plan, which puts every token on its target with few swaps. The nodes are
+// `0..node_count`, and edges go both ways. A node that no token starts on is empty, or holds
+// something that may end up anywhere.
 pub fn plan(node_count: Size, edges: [Edge], tokens: [Token]) -> Plan fails Refusal {
   // Every swap uses a real edge, and replaying the swaps puts every token on its target.
   claim if succeeds {
@@ -134,4 +137,55 @@ pub fn plan(node_count: Size, edges: [Edge], tokens: [Token]) -> Plan fails Refu
     lower_bound: bound.lower_bound(distances),
     lower_bound_on_rounds: distances.max() else 0,
   }
+}
+
+// Makes the quick plan for the same request, which may make more swaps to finish in fewer rounds.
+pub fn quick_plan(node_count: Size, edges: [Edge], tokens: [Token]) -> Plan fails Refusal {
+  // It never has more rounds than the ordinary plan, and has the same distances and lower bounds.
+  claim if succeeds {
+    plan(node_count, edges, tokens) returns ordinary
+      and result.rounds.size <= ordinary.rounds.size
+      and result.distances == ordinary.distances
+      and result.lower_bound == ordinary.lower_bound
+      and result.lower_bound_on_rounds == ordinary.lower_bound_on_rounds
+  }
+
+  // The rest are the ordinary plan's claims, less its limit on swaps.
+  claim if succeeds {
+    use_edges(result.swaps, edges) and bring_home(result.swaps, tokens)
+  }
+
+  claim if succeeds {
+    is_permutation(in_order(result.rounds), result.swaps)
+      and bring_home(in_order(result.rounds), tokens)
+  }
+
+  claim if succeeds {
+    every round in result.rounds { not round.is_empty() and can_run_together(round) }
+  }
+
+  claim if succeeds {
+    none_can_run_sooner(result.rounds) and every node: Int {
+      swaps_on(in_order(result.rounds), node) == swaps_on(result.swaps, node)
+    }
+  }
+
+  spec well_formed = is_well_formed(node_count, edges, tokens)
+  claim succeeds == (well_formed and can_all_arrive(edges, tokens))
+  claim (fails :unreachable(_)) == (well_formed and not can_all_arrive(edges, tokens))
+  claim if fails refusal { is_first_fault(node_count, edges, tokens, refusal) }
+  claim if fails { Search.shortest_paths never called }
+  claim terminates
+  claim never panics
+
+  ordinary = plan(node_count, edges, tokens)
+  graph = Graph(node_count, edges)
+  swaps = proposal.propose(graph, tokens, ordinary.distances, ordinary.swaps)
+
+  // Only a bug in the proposal could fail either test, and the ordinary plan is then still right.
+  if not check.does_the_job(graph, tokens, swaps) { return ordinary }
+  packed = rounds.pack(node_count, swaps)
+  if packed.size > ordinary.rounds.size { return ordinary }
+
+  Plan { ..ordinary, swaps, rounds: packed }
 }

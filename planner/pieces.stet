@@ -26,7 +26,7 @@ pub fn check(graph: Graph, tokens: [Token]) fails Refusal {
 }
 
 // Labels each node with the first node of its piece.
-fn label_pieces(graph: Graph) -> List<Int> {
+pub fn label_pieces(graph: Graph) -> List<Int> {
   claim are_labels(graph, result, []) and not result.has(unlabeled)
 
   var labels = List.filled(graph.node_count(), unlabeled)

@@ -3,10 +3,7 @@
 import tokenswap { Edge, Plan, Swap, Token }
 
 pub fn expect_valid(node_count: Size, edges: [Edge], tokens: [Token], plan: Plan) {
-  for (a, b) in plan.swaps { expect a != b and (edges.has((a, b)) or edges.has((b, a))) }
-
-  expect_all_home(node_count, tokens, plan.swaps)
-  expect_valid_rounds(node_count, tokens, plan)
+  expect_job_done(node_count, edges, tokens, plan)
   expect_each_swap_helps(node_count, edges, tokens, plan.swaps)
 
   distances = tokens.filter_map(token => distance(edges, token))
@@ -15,6 +12,62 @@ pub fn expect_valid(node_count: Size, edges: [Edge], tokens: [Token], plan: Plan
   expect plan.lower_bound <= plan.swaps.size <= 2 * total
   expect (distances + [0]).sorted().last() == plan.lower_bound_on_rounds
   expect plan.lower_bound_on_rounds <= plan.rounds.size
+}
+
+// The rules of a quick plan that hold for every shape, given the ordinary plan for that request.
+pub fn expect_valid_quick(
+  node_count: Size,
+  edges: [Edge],
+  tokens: [Token],
+  quick: Plan,
+  ordinary: Plan,
+) {
+  expect_job_done(node_count, edges, tokens, quick)
+  expect quick.distances == ordinary.distances and quick.lower_bound == ordinary.lower_bound
+  expect quick.lower_bound_on_rounds == ordinary.lower_bound_on_rounds
+  expect quick.lower_bound_on_rounds <= quick.rounds.size <= ordinary.rounds.size
+
+  for piece in pieces(node_count, edges) {
+    swaps = quick.swaps.count(((a, _)) => piece.has(a))
+    if swaps > ordinary.swaps.count(((a, _)) => piece.has(a)) {
+      expect rounds_for(quick, piece) < rounds_for(ordinary, piece)
+    }
+
+    if tokens.all(token => token.start == token.target or not piece.has(token.start)) {
+      expect swaps == 0
+    }
+  }
+}
+
+// How many rounds it takes until no swap touches these nodes again.
+pub fn rounds_for(plan: Plan, nodes: Set<Int>) -> Int {
+  last = plan.rounds.find_last_where(round => round.any(((a, b)) => nodes.has(a) or nodes.has(b)))
+  if last is some(at) { at + 1 } else { 0 }
+}
+
+fn pieces(node_count: Size, edges: [Edge]) -> List<Set<Int>> {
+  var found = List<Set<Int>>()
+  for node in 0..node_count {
+    if found.any(piece => piece.has(node)) { continue }
+    var piece = Set.of([Int(node)])
+    while edges.any(((a, b)) => piece.has(a) != piece.has(b)) {
+      for (a, b) in edges {
+        if piece.has(a) or piece.has(b) { piece.extend([a, b]) }
+      }
+    }
+
+    found.push(piece)
+  }
+
+  found
+}
+
+fn expect_job_done(node_count: Size, edges: [Edge], tokens: [Token], plan: Plan) {
+  listed = Set.of(edges)
+  for (a, b) in plan.swaps { expect a != b and (listed.has((a, b)) or listed.has((b, a))) }
+
+  expect_all_home(node_count, tokens, plan.swaps)
+  expect_valid_rounds(node_count, tokens, plan)
 }
 
 fn expect_valid_rounds(node_count: Size, tokens: [Token], plan: Plan) {
@@ -35,7 +88,11 @@ fn expect_valid_rounds(node_count: Size, tokens: [Token], plan: Plan) {
 fn expect_all_home(node_count: Size, tokens: [Token], swaps: [Swap]) {
   var cells = List<Token?>.filled(node_count, none)
   for token in tokens { cells[token.start] = token }
-  for (a, b) in swaps { cells.swap(a, b) }
+  for (a, b) in swaps {
+    expect cells[a] is not none or cells[b] is not none
+    cells.swap(a, b)
+  }
+
   for token in tokens { expect cells[token.target] == token }
 }
 

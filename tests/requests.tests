@@ -7,6 +7,8 @@ pub fn line(node_count: Size) -> List<Edge> {
   List.filled_by(node_count - 1, node => (node, node + 1))
 }
 
+pub fn ring(node_count: Size) -> List<Edge> { line(node_count) + [(node_count - 1, 0)] }
+
 pub fn grid(side: Size) -> List<Edge> {
   across = line(side * side).filter(((_, right)) => right % side > 0)
   down: List<Edge> = List.filled_by(side * side - side, node => (node, node + side))
@@ -22,4 +24,36 @@ pub fn shuffled_nodes(node_count: Size, edit rng: random.Rng) -> List<Int> {
   var nodes = List.filled_by(node_count, node => Int(node))
   rng.shuffle(edit nodes)
   nodes
+}
+
+pub fn reversal(node_count: Size) -> List<Token> {
+  tokens_to(List.filled_by(node_count, node => node_count - 1 - node))
+}
+
+// A shuffle of all the nodes. Half the time, some of them are then emptied.
+pub fn any_tokens(node_count: Size, edit rng: random.Rng) -> List<Token> {
+  var tokens = tokens_to(shuffled_nodes(node_count, edit rng))
+  rng.shuffle(edit tokens)
+  if rng.chance(0.5) { tokens.truncate(rng.below(node_count)) }
+  tokens
+}
+
+// The same job, with each node called `names[node]`.
+pub fn renamed(edges: [Edge], tokens: [Token], names: [Int]) -> (List<Edge>, List<Token>) {
+  (
+    edges.map(((a, b)) => (names[a], names[b])),
+    tokens.map(token => Token { start: names[token.start], target: names[token.target] }),
+  )
+}
+
+// The same graph, with its edges in any order and direction, some repeats and some loops.
+pub fn cluttered(edges: [Edge], edit rng: random.Rng) -> List<Edge> {
+  var listed = List<Edge>()
+  for (a, b) in edges {
+    listed.push([(a, b), (b, a)][rng.below(2)])
+    if rng.chance(0.3) { listed.push([(a, b), (b, a), (a, a)][rng.below(3)]) }
+  }
+
+  rng.shuffle(edit listed)
+  listed
 }

@@ -1,0 +1,94 @@
+// Tries other methods on each connected piece, and keeps whichever finishes it soonest.
+//
+// The methods are proved to end without a panic, but not to be right, so check.stet has the last
+// word on what's proposed here.
+
+import ../planner/graph { Graph, Node }
+import ../planner/pieces
+import ../terms { Swap, Token, are_in_range, have_own_places }
+import ./draft { Draft }
+import ./line
+import ./region { Region }
+
+type Method = sort_line
+
+// Returns swaps to make in place of the ordinary plan's, which a piece keeps if nothing is quicker.
+pub fn propose(graph: Graph, tokens: [Token], distances: [Int], ordinary: [Swap]) -> List<Swap> {
+  proved require have_own_places(graph.node_count(), tokens), distances.size == tokens.size
+  proved require are_in_range(graph.node_count(), ordinary)
+
+  var targets = List<Node?>.filled(graph.node_count(), none)
+  for token in tokens { targets[token.start] = token.target }
+
+  var swaps = List<Swap>()
+  for _, piece in take split(graph, tokens, distances, ordinary) {
+    swaps.append(quickest(graph, targets, piece))
+  }
+
+  swaps
+}
+
+// A connected piece, and the quickest swaps that are known for it.
+type Piece {
+  nodes: List<Node> = [],
+  longest_distance: Int = 0,
+  swaps: List<Swap> = [],
+  rounds: Size = 0,
+}
+
+fn split(graph: Graph, tokens: [Token], distances: [Int], swaps: [Swap]) -> Map<Int, Piece> {
+  proved require have_own_places(graph.node_count(), tokens), distances.size == tokens.size
+  proved require are_in_range(graph.node_count(), swaps)
+  claim every _, piece in result {
+    every node in piece.nodes { node < graph.node_count() }
+  }
+
+  labels = pieces.label_pieces(graph)
+  var by_label = Map<Int, Piece>()
+  for node, label in labels { by_label.get_or_insert(label, Piece {}).nodes.push(node) }
+  for id, token in tokens {
+    edit piece = by_label.get_or_insert(labels[token.start], Piece {})
+    piece.longest_distance = max(piece.longest_distance, distances[id])
+  }
+
+  var rounds_used = List<Size>.filled(graph.node_count(), 0)
+  for done, (a, b) in swaps {
+    invariant every used in rounds_used { used <= done }
+
+    used = max(rounds_used[a], rounds_used[b]) + 1
+    rounds_used[a] = used
+    rounds_used[b] = used
+    edit piece = by_label.get_or_insert(labels[a], Piece {})
+    piece.swaps.push((a, b))
+    piece.rounds = max(piece.rounds, used)
+  }
+
+  by_label
+}
+
+fn quickest(graph: Graph, targets: [Node?], take piece: Piece) -> List<Swap> {
+  proved require targets.size == graph.node_count(),
+    every node in piece.nodes { node < targets.size }
+
+  // Nothing can be quicker than the longest distance.
+  if piece.rounds == piece.longest_distance { return piece.swaps }
+
+  region = Region(graph, targets, piece.nodes)
+  for method in methods_for(region.graph) {
+    var draft = Draft(region.targets, piece.rounds)
+    match method {
+      :sort_line => line.sort(region.graph, edit draft)
+    }
+
+    if draft.is_done() and not draft.is_late() {
+      piece.swaps = draft.swaps.map(((a, b)) => (Int(piece.nodes[a]), Int(piece.nodes[b])))
+      piece.rounds = draft.rounds
+    }
+  }
+
+  piece.swaps
+}
+
+fn methods_for(graph: Graph) -> List<Method> {
+  if line.is_line_or_ring(graph) { [:sort_line] } else { [] }
+}

@@ -1,0 +1,90 @@
+// The quick plan's rules, and the cases that its owner gave.
+
+import random
+import tokenswap { Edge, Plan, Token }
+import ./model
+import ./requests {
+  any_tokens, cluttered, line, renamed, reversal, ring, shuffled_nodes, tokens_to,
+}
+
+// The quick plan, once the model has passed it.
+pub fn checked_plan(node_count: Size, edges: [Edge], tokens: [Token]) -> Plan {
+  quick = tokenswap.quick_plan(node_count, edges, tokens)
+  ordinary = tokenswap.plan(node_count, edges, tokens)
+  model.expect_valid_quick(node_count, edges, tokens, quick, ordinary)
+  quick
+}
+
+// Tries a shape with any tokens, any numbering and any listing of its edges.
+fn expect_within(limit: Int, node_count: Size, shape: [Edge], seed: u64) {
+  var rng = random.new(seed)
+  names = shuffled_nodes(node_count, edit rng)
+  (edges, tokens) = renamed(shape, any_tokens(node_count, edit rng), names)
+  expect checked_plan(node_count, cluttered(edges, edit rng), tokens).rounds.size <= limit
+}
+
+type NodeCount = Int where 1 <= it <= 24
+
+test "a reversed line of 8 takes 8 rounds" {
+  plan = checked_plan(8, line(8), reversal(8))
+  expect plan.rounds.size == 8 and plan.lower_bound_on_rounds == 7 and plan.lower_bound == 16
+}
+
+test "a reversed line of 2,000 takes at most 2,000 rounds" {
+  plan = tokenswap.quick_plan(2000, line(2000), reversal(2000))
+  expect plan.rounds.size <= 2000 and plan.lower_bound_on_rounds == 1999
+}
+
+test "a lone token goes straight home, or stays there" {
+  plan = checked_plan(5, line(5), [Token { start: 0, target: 4 }])
+  expect plan.swaps.size == 4 and plan.rounds.size == 4 and plan.lower_bound_on_rounds == 4
+
+  idle = checked_plan(5, line(5), [Token { start: 2, target: 2 }][..each(0, 1)])
+  expect idle.swaps == [] and idle.rounds.is_empty() and idle.lower_bound_on_rounds == 0
+}
+
+test "a reversed ring of 100 takes at most 100 rounds" {
+  plan = checked_plan(100, ring(100), reversal(100))
+  expect plan.rounds.size <= 100 and plan.lower_bound_on_rounds == 49
+}
+
+test "any line or ring takes at most a round for each node" (node_count: NodeCount, seed: u64) {
+  expect_within(node_count, node_count, line(node_count), seed)
+  expect_within(node_count, node_count, ring(node_count), seed)
+}
+
+test "every arrangement on every graph of four nodes, with any of them empty" {
+  edges = [(0, 1), (0, 2), (0, 3), (1, 2), (1, 3), (2, 3)].filter(_ => each(true, false))
+  for targets, _ in model.fewest_swaps(4, edges) {
+    for kept in 0..16 {
+      _ = checked_plan(4, edges, tokens_to(targets).filter(token => (kept >> token.start) % 2 == 1))
+    }
+  }
+}
+
+test "any graph in any number of pieces gets one plan, whatever edges are repeated" (
+  node_count: NodeCount,
+  seed: u64,
+) {
+  var rng = random.new(seed), targets = List.filled_by(node_count, node => Int(node))
+  edges =
+    List.filled_by(rng.below(3 * node_count), _ => (rng.below(node_count), rng.below(node_count)))
+  for _ in 0..rng.below(1000) {
+    if rng.choice(edges) is some((a, b)) { targets.swap(a, b) }
+  }
+
+  share = [0.5, 0.9, 1.0][rng.below(3)]
+  tokens = tokens_to(targets).filter(_ => rng.chance(share))
+  repeated = edges + cluttered(edges, edit rng)
+  expect checked_plan(node_count, edges, tokens)
+    == tokenswap.quick_plan(node_count, repeated, tokens)
+}
+
+test "a faulty request gets the ordinary plan's refusal" (seed: u64) {
+  var rng = random.new(seed)
+  edges = List.filled_by(rng.below(3), _ => (rng.below(6), rng.below(7)))
+  tokens = List.filled_by(3, _ => Token { start: rng.below(6), target: rng.below(7) })
+  _ = tokenswap.plan(6, edges, tokens) catch refusal {
+    expect tokenswap.quick_plan(6, edges, tokens) fails found and found == refusal
+  }
+}
