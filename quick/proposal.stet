@@ -6,11 +6,12 @@
 import ../planner/graph { Graph, Node }
 import ../planner/pieces
 import ../terms { Swap, Token, are_in_range, have_own_places }
+import ./clique
 import ./draft { Draft }
 import ./line
 import ./region { Region }
 
-type Method = sort_line
+type Method = sort_clique | sort_line
 
 // Returns swaps to make in place of the ordinary plan's, which a piece keeps if nothing is quicker.
 pub fn propose(graph: Graph, tokens: [Token], distances: [Int], ordinary: [Swap]) -> List<Swap> {
@@ -77,6 +78,7 @@ fn quickest(graph: Graph, targets: [Node?], take piece: Piece) -> List<Swap> {
   for method in methods_for(region.graph) {
     var draft = Draft(region.targets, piece.rounds)
     match method {
+      :sort_clique => clique.sort(edit draft)
       :sort_line => line.sort(region.graph, edit draft)
     }
 
@@ -90,5 +92,7 @@ fn quickest(graph: Graph, targets: [Node?], take piece: Piece) -> List<Swap> {
 }
 
 fn methods_for(graph: Graph) -> List<Method> {
-  if line.is_line_or_ring(graph) { [:sort_line] } else { [] }
+  if clique.is_clique(graph) { return [:sort_clique] }
+  if line.is_line_or_ring(graph) { return [:sort_line] }
+  []
 }

@@ -4,7 +4,7 @@ import random
 import tokenswap { Edge, Plan, Token }
 import ./model
 import ./requests {
-  any_tokens, cluttered, line, renamed, reversal, ring, shuffled_nodes, tokens_to,
+  any_tokens, clique, cluttered, line, renamed, reversal, ring, shuffled_nodes, tokens_to,
 }
 
 // The quick plan, once the model has passed it.
@@ -51,6 +51,29 @@ test "a reversed ring of 100 takes at most 100 rounds" {
 test "any line or ring takes at most a round for each node" (node_count: NodeCount, seed: u64) {
   expect_within(node_count, node_count, line(node_count), seed)
   expect_within(node_count, node_count, ring(node_count), seed)
+}
+
+test "nodes that are all joined take at most two rounds" (node_count: NodeCount, seed: u64) {
+  expect_within(2, node_count, clique(node_count), seed)
+}
+
+fn span(first: Int, end: Int) -> List<Int> { List.filled_by(end - first, at => first + at) }
+
+test "separate pieces work at the same time, and one that's in order is left alone" {
+  turn = tokens_to(span(1, 50) + [0])
+  (joined, turned) = renamed(clique(50), turn, span(20, 70))
+  edges = line(20) + joined + [(70, 71), (71, 72)]
+  var tokens = reversal(20) + turned + [Token { start: 70, target: 70 }]
+
+  plan = checked_plan(74, edges, tokens)
+  expect plan.rounds.size <= 20 and plan.lower_bound_on_rounds == 19
+  expect model.rounds_for(plan, Set.of(span(20, 70))) == 2
+  expect model.rounds_for(plan, Set.of(span(70, 74))) == 0
+
+  tokens.push(Token { start: 71, target: 73 })
+  expect tokenswap.quick_plan(74, edges, tokens) fails :unreachable(71)
+  tokens.push(Token { start: 72, target: 70 })
+  expect tokenswap.quick_plan(74, edges, tokens) fails :shared_target(70, 72)
 }
 
 test "every arrangement on every graph of four nodes, with any of them empty" {

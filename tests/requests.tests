@@ -9,6 +9,12 @@ pub fn line(node_count: Size) -> List<Edge> {
 
 pub fn ring(node_count: Size) -> List<Edge> { line(node_count) + [(node_count - 1, 0)] }
 
+pub fn clique(node_count: Size) -> List<Edge> {
+  List
+    .filled_by(node_count * node_count, at => (at / node_count, at % node_count))
+    .filter(((a, b)) => a < b)
+}
+
 pub fn grid(side: Size) -> List<Edge> {
   across = line(side * side).filter(((_, right)) => right % side > 0)
   down: List<Edge> = List.filled_by(side * side - side, node => (node, node + side))
