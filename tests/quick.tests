@@ -4,7 +4,8 @@ import random
 import tokenswap { Edge, Plan, Token }
 import ./model
 import ./requests {
-  any_tokens, clique, cluttered, line, renamed, reversal, ring, shuffled_nodes, tokens_to,
+  any_tokens, clique, cluttered, grid, line, rectangle, renamed, reversal, ring, shuffled_nodes,
+  tokens_to,
 }
 
 // The quick plan, once the model has passed it.
@@ -55,6 +56,56 @@ test "any line or ring takes at most a round for each node" (node_count: NodeCou
 
 test "nodes that are all joined take at most two rounds" (node_count: NodeCount, seed: u64) {
   expect_within(2, node_count, clique(node_count), seed)
+}
+
+test "a reversed 30 by 30 grid takes at most 90 rounds, however it's numbered" {
+  step = each(1, 371)
+  (edges, tokens) = renamed(grid(30), reversal(900), List.filled_by(900, node => step * node % 900))
+  backward = if step == 1 { List<Edge>() } else { edges.map(((a, b)) => (b, a)) }
+  plan = checked_plan(900, edges + backward, tokens)
+  expect plan.rounds.size <= 90 and plan.lower_bound_on_rounds == 58
+}
+
+test "a reversed 4 by 50 grid takes at most 58 rounds, either way up" {
+  height = each(4, 50)
+  plan = checked_plan(200, rectangle(height, 200 / height), reversal(200))
+  expect plan.rounds.size <= 58 and plan.lower_bound_on_rounds == 52
+}
+
+type Side = Int where 1 <= it <= 9
+
+test "any grid takes at most 2a + b rounds" (height: Side, width: Side, seed: u64) {
+  limit = 2 * min(height, width) + max(height, width)
+  expect_within(limit, height * width, rectangle(height, width), seed)
+}
+
+test "each shape keeps to its limit beside the others, and beside a slow piece" (
+  height: Side,
+  size: Side,
+  seed: u64,
+) {
+  star: List<Edge> = List.filled_by(39, leaf => (leaf, 39))
+  shapes: List<(Size, List<Edge>, Int)> = [
+    (size, line(size), size),
+    (size, ring(size), size),
+    (size, clique(size), 2),
+    (height * 3, rectangle(height, 3), 2 * min(height, 3) + max(height, 3)),
+    (40, star, 60),
+  ]
+
+  var rng = random.new(seed), edges = List<Edge>(), tokens = List<Token>()
+  node_count = shapes.sum(shape => shape.0)
+  var unused = shuffled_nodes(node_count, edit rng), limits = List<(Set<Int>, Int)>()
+  for (count, shape, limit) in shapes {
+    names = unused.split_off(unused.size - count)
+    (more_edges, more_tokens) = renamed(shape, any_tokens(count, edit rng), names)
+    edges.extend(more_edges)
+    tokens.extend(more_tokens)
+    limits.push((Set.of(names), limit))
+  }
+
+  plan = checked_plan(node_count, cluttered(edges, edit rng), tokens)
+  for (nodes, limit) in limits { expect model.rounds_for(plan, nodes) <= limit }
 }
 
 fn span(first: Int, end: Int) -> List<Int> { List.filled_by(end - first, at => first + at) }

@@ -15,9 +15,11 @@ pub fn clique(node_count: Size) -> List<Edge> {
     .filter(((a, b)) => a < b)
 }
 
-pub fn grid(side: Size) -> List<Edge> {
-  across = line(side * side).filter(((_, right)) => right % side > 0)
-  down: List<Edge> = List.filled_by(side * side - side, node => (node, node + side))
+pub fn grid(side: Size) -> List<Edge> { rectangle(side, side) }
+
+pub fn rectangle(height: Size, width: Size) -> List<Edge> {
+  across = line(height * width).filter(((_, right)) => right % width > 0)
+  down: List<Edge> = List.filled_by(height * width - width, node => (node, node + width))
   across + down
 }
 
