@@ -9,10 +9,11 @@ import ../terms { Swap, Token, are_in_range, have_own_places }
 import ./clique
 import ./draft { Draft }
 import ./grid { Grid }
+import ./halving
 import ./line
 import ./region { Region }
 
-type Method = sort_clique | sort_line | sort_grid
+type Method = sort_clique | sort_line | sort_grid | halve
 
 // Returns swaps to make in place of the ordinary plan's, which a piece keeps if nothing is quicker.
 pub fn propose(graph: Graph, tokens: [Token], distances: [Int], ordinary: [Swap]) -> List<Swap> {
@@ -82,6 +83,7 @@ fn quickest(graph: Graph, targets: [Node?], take piece: Piece) -> List<Swap> {
       :sort_clique => clique.sort(edit draft)
       :sort_line => line.sort(region.graph, edit draft)
       :sort_grid => if Grid.find(region.graph) is some(found) { found.sort(edit draft) }
+      :halve => halving.sort(region.graph, edit draft)
     }
 
     if draft.is_done() and not draft.is_late() {
@@ -95,6 +97,6 @@ fn quickest(graph: Graph, targets: [Node?], take piece: Piece) -> List<Swap> {
 
 fn methods_for(graph: Graph) -> List<Method> {
   if clique.is_clique(graph) { return [:sort_clique] }
-  if line.is_line_or_ring(graph) { return [:sort_line] }
-  [:sort_grid]
+  if line.is_line_or_ring(graph) { return [:sort_line, :halve] }
+  [:sort_grid, :halve]
 }

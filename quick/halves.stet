@@ -1,0 +1,54 @@
+// Cuts a connected graph into two connected halves, which are as even as its shape easily allows.
+
+import ../planner/graph { Graph, Node }
+import ./sweep
+
+pub type Side = left | right
+
+// The halves grow from two nodes that are far apart, and take a node each in turn.
+pub fn sides(graph: Graph) -> List<Side> {
+  proved require graph.node_count() > 0
+  claim result.size == graph.node_count()
+
+  left = farthest_from(graph, 0)
+  var frontiers = [Deque<Node>(), Deque<Node>()]
+  frontiers[Int(Side.left)].push_back(left)
+  frontiers[Int(Side.right)].push_back(farthest_from(graph, left))
+
+  var found = List.filled(graph.node_count(), Side.left)
+  var is_taken = List.filled(graph.node_count(), false)
+  for _ in 0..graph.node_count() {
+    for side in Side.all {
+      node = grow(graph, edit is_taken, edit frontiers[Int(side)]) else continue
+      found[node] = side
+    }
+  }
+
+  found
+}
+
+fn farthest_from(graph: Graph, node: Node) -> Node {
+  proved require node < graph.node_count()
+  claim result < graph.node_count()
+
+  nodes = sweep.nearest_first(graph, [node])
+  nodes[nodes.size - 1]
+}
+
+// Takes the first free node beside a half, unless the half is hemmed in.
+fn grow(graph: Graph, edit is_taken: [Bool], edit frontier: Deque<Node>) -> Node? {
+  proved require is_taken.size == graph.node_count()
+  proved require every node in frontier.items() { node < graph.node_count() }
+  claim every node in frontier.items() { node < graph.node_count() }
+  claim if result is some(node) { node < graph.node_count() }
+
+  while frontier.pop_front() is some(node) {
+    if not is_taken[node] {
+      is_taken[node] = true
+      for next in graph.neighbors[node] { frontier.push_back(next) }
+      return node
+    }
+  }
+
+  none
+}

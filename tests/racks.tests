@@ -1,0 +1,59 @@
+// What the quick plan gains on shapes that have no formula.
+
+import random
+import tokenswap { Edge, Token }
+import ./quick { checked_plan }
+import ./requests {
+  clique, cluttered, grid, line, rectangle, renamed, reversal, ring, shuffled_nodes, tokens_to,
+}
+
+fn broken_grid() -> List<Edge> { grid(30).filter(((a, b)) => b != a + 1 or a % 23 != 0) }
+
+test "a grid with broken links takes at most 300 rounds to unscramble, and 800 to reverse" {
+  expect broken_grid().size == 1701
+
+  scrambled =
+    checked_plan(900, broken_grid(), tokens_to(List.filled_by(900, node => 371 * node % 900)))
+  expect scrambled.rounds.size <= 300 and scrambled.lower_bound_on_rounds == 46
+
+  reversed = checked_plan(900, broken_grid(), reversal(900))
+  expect reversed.rounds.size <= 800 and reversed.lower_bound_on_rounds == 58
+}
+
+test "a reversed line of 200 with a spur takes at most 400 rounds" {
+  plan = checked_plan(201, line(200) + [(100, 200)], reversal(201))
+  expect plan.rounds.size <= 400 and plan.lower_bound_on_rounds == 198
+}
+
+// Renumbers the request, and lets its plan have 10% more rounds than were measured.
+fn expect_about(measured: Int, node_count: Size, shape: [Edge], trips: [Token]) {
+  var rng = random.new(1)
+  (edges, tokens) = renamed(shape, trips, shuffled_nodes(node_count, edit rng))
+  plan = checked_plan(node_count, cluttered(edges, edit rng), tokens)
+  expect plan.rounds.size <= measured * 110 / 100
+}
+
+fn shuffle(node_count: Size) -> List<Token> {
+  var rng = random.new(2)
+  tokens_to(shuffled_nodes(node_count, edit rng))
+}
+
+test "plans stay quick on an L" {
+  // Ten rows of 20, and then ten rows of 10.
+  foot = rectangle(10, 10).map(((a, b)) => (a + 200, b + 200))
+  joint: List<Edge> = List.filled_by(10, column => (180 + column, 200 + column))
+  expect_about(88, 300, rectangle(10, 20) + foot + joint, reversal(300))
+}
+
+test "plans stay quick on a rack with a wall, and on one that wraps round" {
+  walled = grid(20).filter(((a, b)) => b != a + 1 or a % 20 != 9 or a / 20 % 5 == 2)
+  expect_about(111, 400, walled, shuffle(400))
+
+  seam: List<Edge> = List.filled_by(20, column => (column, 380 + column))
+  expect_about(62, 400, grid(20) + seam, shuffle(400))
+}
+
+test "plans stay quick on a ring with a spur, and on a clique with broken links" {
+  expect_about(203, 201, ring(200) + [(100, 200)], reversal(201))
+  expect_about(7, 100, clique(100).filter(((a, b)) => (a + 3 * b) % 17 != 0), shuffle(100))
+}
