@@ -25,6 +25,25 @@ pub fn check(graph: Graph, tokens: [Token]) fails Refusal {
   }
 }
 
+pub spec fn is_one_piece(graph: Graph) -> Bool {
+  every a in 0..graph.neighbors.size {
+    every b in 0..graph.neighbors.size { are_connected(graph.edges, a, b) }
+  }
+}
+
+pub fn is_connected(graph: Graph) -> Bool {
+  claim if result { is_one_piece(graph) }
+
+  labels = label_pieces(graph)
+  prove every a in 0..labels.size {
+    every b in 0..labels.size { (labels[a] == labels[b]) == are_connected(graph.edges, a, b) }
+  } by {
+    labels_tell_pieces(graph, labels, a, b)
+  }
+
+  labels.all(label => label == 0)
+}
+
 // Labels each node with the first node of its piece.
 pub fn label_pieces(graph: Graph) -> List<Int> {
   claim are_labels(graph, result, []) and not result.has(unlabeled)

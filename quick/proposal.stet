@@ -11,9 +11,10 @@ import ./draft { Draft }
 import ./grid { Grid }
 import ./halving
 import ./line
+import ./overtaking
 import ./region { Region }
 
-type Method = sort_clique | sort_line | sort_grid | halve
+type Method = sort_clique | sort_line | sort_grid | halve | overtake
 
 // Returns swaps to make in place of the ordinary plan's, which a piece keeps if nothing is quicker.
 pub fn propose(graph: Graph, tokens: [Token], distances: [Int], ordinary: [Swap]) -> List<Swap> {
@@ -84,6 +85,10 @@ fn quickest(graph: Graph, targets: [Node?], take piece: Piece) -> List<Swap> {
       :sort_line => line.sort(region.graph, edit draft)
       :sort_grid => if Grid.find(region.graph) is some(found) { found.sort(edit draft) }
       :halve => halving.sort(region.graph, edit draft)
+      :overtake => {
+        overtaking.advance(region.graph, edit draft)
+        halving.sort(region.graph, edit draft)
+      }
     }
 
     if draft.is_done() and not draft.is_late() {
@@ -95,8 +100,17 @@ fn quickest(graph: Graph, targets: [Node?], take piece: Piece) -> List<Swap> {
   piece.swaps
 }
 
+// The methods that are worth their time on a connected graph.
 fn methods_for(graph: Graph) -> List<Method> {
   if clique.is_clique(graph) { return [:sort_clique] }
-  if line.is_line_or_ring(graph) { return [:sort_line, :halve] }
-  [:sort_grid, :halve]
+
+  is_tree = graph.neighbors.sum(around => i128(around.size)) == 2 * (graph.node_count() - 1)
+  if line.is_line_or_ring(graph) {
+    return if is_tree { [:sort_line] } else { [:sort_line, :halve, :overtake] }
+  }
+
+  // No two swaps on a star can run together, so few swaps are all that there is to aim for.
+  if graph.neighbors.count(around => around.size > 1) == 1 { return [] }
+
+  if is_tree { [:overtake] } else { [:sort_grid, :halve, :overtake] }
 }

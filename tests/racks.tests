@@ -47,7 +47,7 @@ test "plans stay quick on an L" {
 
 test "plans stay quick on a rack with a wall, and on one that wraps round" {
   walled = grid(20).filter(((a, b)) => b != a + 1 or a % 20 != 9 or a / 20 % 5 == 2)
-  expect_about(111, 400, walled, shuffle(400))
+  expect_about(106, 400, walled, shuffle(400))
 
   seam: List<Edge> = List.filled_by(20, column => (column, 380 + column))
   expect_about(62, 400, grid(20) + seam, shuffle(400))
@@ -56,4 +56,10 @@ test "plans stay quick on a rack with a wall, and on one that wraps round" {
 test "plans stay quick on a ring with a spur, and on a clique with broken links" {
   expect_about(203, 201, ring(200) + [(100, 200)], reversal(201))
   expect_about(7, 100, clique(100).filter(((a, b)) => (a + 3 * b) % 17 != 0), shuffle(100))
+}
+
+test "plans stay quick on a comb, and on a broken grid that's half empty" {
+  comb = rectangle(4, 60).filter(((a, b)) => b != a + 1 or a < 60)
+  expect_about(141, 240, comb, shuffle(240))
+  expect_about(57, 900, broken_grid(), shuffle(900).filter(token => token.target % 2 == 0))
 }
