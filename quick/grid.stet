@@ -10,10 +10,14 @@ type Cell { row: Size, column: Size }
 
 // The rows run along the shorter side, since they're sorted twice.
 pub type Grid { width: Size, rows: List<List<Node>>, cells: List<Cell> }
-  claim every row in @rows {
-    row.size == @width and every node in row { node < @cells.size }
-  }
+  claim are_rows(@rows, @width, @cells.size)
   claim every cell in @cells { cell.row < @rows.size and cell.column < @width }
+
+spec fn are_rows(rows: [List<Node>], width: Int, node_count: Int) -> Bool {
+  every row in rows {
+    row.size == width and every node in row { node < node_count }
+  }
+}
 
 pub spec fn Grid.node_count(self) -> Int { @cells.size }
 
@@ -43,6 +47,9 @@ fn lay_out(graph: Graph, left: Node, right: Node) -> Grid? {
   var rows = List.filled(graph.node_count() / width, List<Node>.filled(width, left))
   var cells = List<Cell>()
   for node in 0..graph.node_count() {
+    invariant are_rows(rows, width, graph.node_count()) and cells.size == node
+    invariant every cell in cells { cell.row < rows.size and cell.column < width }
+
     column = (from_left[node] - from_right[node] + width - 1) / 2
     row = from_left[node] - column
     if not (0 <= row < rows.size and 0 <= column < width) { return none }

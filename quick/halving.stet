@@ -7,7 +7,7 @@ import ./draft { Draft }
 import ./halves { Side }
 import ./region { Region }
 import ./sweep
-import ./traffic { Traffic }
+import ./traffic { Count, Traffic }
 
 pub fn sort(graph: Graph, edit draft: Draft) {
   proved require draft.targets.size == graph.node_count()
@@ -16,7 +16,11 @@ pub fn sort(graph: Graph, edit draft: Draft) {
   // The parts get smaller on each pass.
   var parts: List<List<Node>> = [List<Node>.filled_by(graph.node_count(), node => node)]
   for _ in 0..graph.node_count() {
+    invariant are_parts(parts, graph.node_count())
+
     for nodes in replace(edit parts, []) {
+      invariant are_parts(parts, graph.node_count())
+
       if draft.is_late() { return }
       if nodes.all(node => draft.is_settled(node)) { continue }
 
@@ -25,6 +29,12 @@ pub fn sort(graph: Graph, edit draft: Draft) {
       cross(region, sides, nodes, edit draft)
       for side in Side.all { parts.push(nodes_on(side, sides, nodes)) }
     }
+  }
+}
+
+spec fn are_parts(parts: [List<Node>], node_count: Int) -> Bool {
+  every nodes in parts {
+    every node in nodes { node < node_count }
   }
 }
 
@@ -45,6 +55,8 @@ fn cross(region: Region, sides: [Side], nodes: [Node], edit draft: Draft) {
   proved require sides.size == region.targets.size, nodes.size == region.targets.size
   proved require every node in nodes { node < draft.targets.size }
   claim draft.targets.size == old draft.targets.size
+  claim terminates
+  claim never panics
 
   from_cut = nearest_to_cut(region.graph, sides)
   var wishes = wanted_sides(region, sides, from_cut)
@@ -58,7 +70,8 @@ fn cross(region: Region, sides: [Side], nodes: [Node], edit draft: Draft) {
   }
 
   while ready.pop(comes_first) is some(Hop { from, to, .. }) {
-    decreases (hops.values().sum(), ready.size)
+    invariant are_hops_among(ready.items(), nodes.size)
+    decreases (traffic.total(hops), ready.size)
 
     if not (can_pass(wishes, from, to) and traffic.use_hop(edit hops, from, to)) { continue }
     wishes.swap(from, to)
@@ -100,7 +113,11 @@ fn wanted_sides(region: Region, sides: [Side], from_cut: [Node]) -> List<Side> {
 }
 
 // A swap that can be made once `round` rounds have ended, on an edge that has `backlog` to make.
-type Hop { round: Size, backlog: Size, from: Node, to: Node }
+type Hop { round: Size, backlog: Count, from: Node, to: Node }
+
+spec fn are_hops_among(hops: [Hop], node_count: Int) -> Bool {
+  every hop in hops { hop.from < node_count and hop.to < node_count }
+}
 
 fn comes_first(a: Hop, b: Hop) -> Bool { (a.round, -a.backlog) < (b.round, -b.backlog) }
 
@@ -119,6 +136,11 @@ fn offer(
   from: Node,
   to: Node,
 ) {
+  proved require wishes.size == nodes.size, from < nodes.size, to < nodes.size
+  proved require every node in nodes { node < draft.targets.size }
+  proved require are_hops_among(ready.items(), nodes.size)
+  claim are_hops_among(ready.items(), nodes.size)
+
   if can_pass(wishes, from, to) and hops.get((from, to)) is some(backlog) and backlog > 0 {
     round = max(draft.rounds_used[nodes[from]], draft.rounds_used[nodes[to]])
     ready.push(Hop { round, backlog, from, to }, comes_first)

@@ -16,17 +16,29 @@ const far = 32
 // `way_back` has the nodes that the token was pushed off since it left its route, latest last.
 type Traveler { route: Route, way_back: List<Node> = [] }
 
+spec fn are_travelers_on(graph: Graph, travelers: [Traveler?]) -> Bool {
+  travelers.size == graph.neighbors.size and every slot in travelers {
+    if slot is some(traveler) { traveler.route.is_valid(graph) }
+  }
+}
+
+// How much a move lowers the sum of the squares of the hops that are left.
+type Gain = Int where it > 0
+
 // A swap that takes the token on `from` along an arrow.
-type Move { from: Node, to: Node, is_push: Bool, gain: Int }
+type Move { from: Node, to: Node, is_push: Bool, gain: Gain }
 
 pub fn advance(graph: Graph, edit draft: Draft) {
   proved require draft.targets.size == graph.node_count()
   claim draft.targets.size == graph.node_count()
+  claim never panics
 
   if not pieces.is_connected(graph) { return }
 
   var search = Search(graph), travelers = List<Traveler?>.filled(graph.node_count(), none)
   for start, bound_for in draft.targets {
+    invariant are_travelers_on(graph, travelers) and search.suits(graph)
+
     if bound_for is some(target) {
       travelers[start] = Traveler { route: Route.find(graph, edit search, Token { start, target }) }
     }
@@ -36,9 +48,14 @@ pub fn advance(graph: Graph, edit draft: Draft) {
   var used = List<Node>.filled_by(graph.node_count(), node => node)
   var last_used = List.filled(graph.node_count(), -1)
   for round in 0..draft.rounds_to_beat {
+    invariant are_travelers_on(graph, travelers) and search.suits(graph)
+    invariant last_used.size == travelers.size
+
     moves = moves_beside(graph, travelers, used)
     used.clear()
     for Move { from, to, .. } in moves {
+      invariant are_travelers_on(graph, travelers) and search.suits(graph)
+
       if last_used[from] == round or last_used[to] == round { continue }
       last_used[from] = round
       last_used[to] = round
@@ -56,6 +73,7 @@ pub fn advance(graph: Graph, edit draft: Draft) {
 fn moves_beside(graph: Graph, travelers: [Traveler?], nodes: [Node]) -> List<Move> {
   proved require travelers.size == graph.node_count(), every node in nodes { node < travelers.size }
   claim every move in result { move.from < travelers.size and move.to < travelers.size }
+  claim never panics
 
   var moves = List<Move>()
   for node in nodes {
@@ -69,7 +87,6 @@ fn moves_beside(graph: Graph, travelers: [Traveler?], nodes: [Node]) -> List<Mov
   moves
 }
 
-// A move's gain is how much it lowers the sum of the squares of the hops that are left.
 fn useful_move(travelers: [Traveler?], from: Node, to: Node) -> Move? {
   proved require from < travelers.size, to < travelers.size
   claim if result is some(move) { move.from == from and move.to == to }

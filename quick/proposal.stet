@@ -79,18 +79,7 @@ fn quickest(graph: Graph, targets: [Node?], take piece: Piece) -> List<Swap> {
 
   region = Region(graph, targets, piece.nodes)
   for method in methods_for(region.graph) {
-    var draft = Draft(region.targets, piece.rounds)
-    match method {
-      :sort_clique => clique.sort(edit draft)
-      :sort_line => line.sort(region.graph, edit draft)
-      :sort_grid => if Grid.find(region.graph) is some(found) { found.sort(edit draft) }
-      :halve => halving.sort(region.graph, edit draft)
-      :overtake => {
-        overtaking.advance(region.graph, edit draft)
-        halving.sort(region.graph, edit draft)
-      }
-    }
-
+    draft = attempt(method, region, piece.rounds)
     if draft.is_done() and not draft.is_late() {
       piece.swaps = draft.swaps.map(((a, b)) => (Int(piece.nodes[a]), Int(piece.nodes[b])))
       piece.rounds = draft.rounds
@@ -98,6 +87,24 @@ fn quickest(graph: Graph, targets: [Node?], take piece: Piece) -> List<Swap> {
   }
 
   piece.swaps
+}
+
+fn attempt(method: Method, region: Region, rounds_to_beat: Size) -> Draft {
+  claim result.targets.size == region.targets.size
+
+  var draft = Draft(region.targets, rounds_to_beat)
+  match method {
+    :sort_clique => clique.sort(edit draft)
+    :sort_line => line.sort(region.graph, edit draft)
+    :sort_grid => if Grid.find(region.graph) is some(found) { found.sort(edit draft) }
+    :halve => halving.sort(region.graph, edit draft)
+    :overtake => {
+      overtaking.advance(region.graph, edit draft)
+      halving.sort(region.graph, edit draft)
+    }
+  }
+
+  draft
 }
 
 // The methods that are worth their time on a connected graph.

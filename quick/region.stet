@@ -1,7 +1,7 @@
 // Some of a graph's nodes and the tokens on them, renumbered from 0 as a job of their own.
 
 import ../planner/graph { Graph, Node }
-import ../terms { Edge }
+import ../terms { Edge, are_in_range }
 import ./draft { are_places }
 
 pub type Region {
@@ -17,6 +17,8 @@ pub fn Region.new(whole: Graph, targets: [Node?], nodes: [Node]) -> Region {
 
   var numbers = Map<Node, Node>(), edges = List<Edge>()
   for number, node in nodes {
+    invariant are_in_range(nodes.size, edges) and every _, other in numbers { other < nodes.size }
+
     var earlier = whole.neighbors[node].filter_map(next => numbers.get(next))
     earlier.sort()
     earlier.dedup()

@@ -3,8 +3,16 @@
 import ../planner/graph { Graph, Node }
 import ./draft { are_places }
 
+pub type Count = i128 where it >= 0
+
 // How many paths go from one node to its neighbor, less those that go the other way.
-pub type Traffic = Map<(Node, Node), Size>
+pub type Traffic = Map<(Node, Node), Count>
+
+pub spec fn total(traffic: Traffic) -> Int {
+  claim result >= 0
+
+  traffic.values().sum()
+}
 
 // Each source in turn takes the cheapest path to a sink that's still free. A node costs one more
 // for each earlier path through it.
@@ -14,22 +22,28 @@ pub fn spread(graph: Graph, sources: [Node], take is_sink: List<Bool>) -> Traffi
 
   var traffic = Traffic(), costs = List.filled(graph.node_count(), 1.0)
   var came_from = List<Node?>.filled(graph.node_count(), none)
-  for source in sources {
+  for done, source in sources {
+    // No count overflows, since a path has at most 2^56 hops, like any list.
+    invariant every _, count in traffic { count <= done * (1 << 56) }
+
     path = cheapest_path(graph, costs, is_sink, edit came_from, source)
     if path.last() is some(sink) { is_sink[sink] = false }
     for node in path { costs[node] += 1.0 }
-    for at in 1..path.size { add_hop(edit traffic, path[at - 1], path[at]) }
+    for at in 1..path.size {
+      invariant every _, count in traffic { count < done * (1 << 56) + at }
+
+      (from, to) = (path[at - 1], path[at])
+      if not use_hop(edit traffic, to, from) { traffic.get_or_insert((from, to), 0) += 1 }
+    }
   }
 
   traffic
 }
 
-fn add_hop(edit traffic: Traffic, from: Node, to: Node) {
-  if not use_hop(edit traffic, to, from) { traffic.get_or_insert((from, to), 0) += 1 }
-}
-
 // Takes one path off this edge, or returns false if it has none left.
 pub fn use_hop(edit traffic: Traffic, from: Node, to: Node) -> Bool {
+  claim total(traffic) == total(old traffic) - Int(result)
+
   edit count = traffic.get((from, to)) else return false
   if count == 0 { return false }
   count -= 1
@@ -53,6 +67,9 @@ fn cheapest_path(
   came_from[source] = source
   waiting.push((0.0, source), is_cheaper)
   for _ in 0..graph.node_count() {
+    invariant every entry in waiting.items() { entry.1 < count }
+    invariant every node in seen { node < count }
+
     (cost, node) = waiting.pop(is_cheaper) else break
     if is_sink[node] {
       path = path_to(came_from, node)
