@@ -93,6 +93,19 @@ pub spec fn after_swaps(swaps: [Swap], node: Int) -> Int {
   after_swap(last, after_swaps(swaps[..swaps.size - 1], node))
 }
 
+// Some token is on this node once the swaps are made.
+pub spec fn is_occupied(swaps: [Swap], tokens: [Token], node: Int) -> Bool {
+  any token in tokens { after_swaps(swaps, token.start) == node }
+}
+
+// No swap is between two nodes that are both empty at the time.
+pub spec fn all_move_tokens(swaps: [Swap], tokens: [Token]) -> Bool {
+  (a, b) = swaps.last() else return true
+  earlier = swaps[..swaps.size - 1]
+  all_move_tokens(earlier, tokens)
+    and (is_occupied(earlier, tokens, a) or is_occupied(earlier, tokens, b))
+}
+
 pub spec fn can_all_arrive(edges: [Edge], tokens: [Token]) -> Bool {
   every token in tokens { are_connected(edges, token.start, token.target) }
 }

@@ -14,8 +14,9 @@ import ./planner/solver
 import ./quick/check
 import ./quick/proposal
 import ./terms {
-  are_connected, are_distances, bring_home, can_all_arrive, can_run_together, do_the_job, in_order,
-  is_first_fault, is_longest, is_well_formed, none_can_run_sooner, swaps_on, use_edges,
+  all_move_tokens, are_connected, are_distances, bring_home, can_all_arrive, can_run_together,
+  do_the_job, in_order, is_first_fault, is_longest, is_well_formed, none_can_run_sooner, swaps_on,
+  use_edges,
 }
 
 pub type Edge = terms.Edge
@@ -44,6 +45,9 @@ pub fn plan(node_count: Size, edges: [Edge], tokens: [Token]) -> Plan fails Refu
   claim if succeeds {
     use_edges(result.swaps, edges) and bring_home(result.swaps, tokens)
   }
+
+  // No swap is between two nodes that are both empty at the time.
+  claim if succeeds { all_move_tokens(result.swaps, tokens) }
 
   // The rounds hold those same swaps, and replaying them puts every token on its target too.
   claim if succeeds {
@@ -155,6 +159,7 @@ pub fn quick_plan(node_count: Size, edges: [Edge], tokens: [Token]) -> Plan fail
     use_edges(result.swaps, edges) and bring_home(result.swaps, tokens)
   }
 
+  claim if succeeds { all_move_tokens(result.swaps, tokens) }
   claim if succeeds {
     is_permutation(in_order(result.rounds), result.swaps)
       and bring_home(in_order(result.rounds), tokens)

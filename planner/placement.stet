@@ -1,6 +1,8 @@
 // Which token is on each node, and the swaps that brought it there.
 
-import ../terms { Edge, Swap, Token, after_swap, after_swaps, have_own_places, is_edge, use_edges }
+import ../terms {
+  Edge, Swap, Token, after_swap, after_swaps, all_move_tokens, have_own_places, is_edge, use_edges,
+}
 import ./graph { Graph, Node }
 
 // A position in the request's tokens.
@@ -13,7 +15,7 @@ pub type Placement {
   pub readonly edges: ProofOnly<List<Edge>>,
   pub readonly tokens: ProofOnly<List<Token>>,
 }
-  claim use_edges(@swaps, @edges)
+  claim use_edges(@swaps, @edges) and all_move_tokens(@swaps, @tokens)
   claim @rounds_used.size == @occupants.size and every used in @rounds_used { used <= @swaps.size }
   // Each token is where a replay of the swaps leaves it, and nowhere else.
   claim every id in 0..@tokens.size {
@@ -57,6 +59,7 @@ pub fn Placement.token_on(self, node: Node) -> TokenId {
 
 pub fn Placement.swap(edit self, a: Node, b: Node) {
   proved require a < @occupants.size, b < @occupants.size, is_edge(@edges, a, b)
+  proved require @occupants[a] is not none or @occupants[b] is not none
   claim @swaps.size == old @swaps.size + 1 and @occupants.size == old @occupants.size
   claim every id in 0..@tokens.size { @node_of(id) == after_swap((a, b), (old self).node_of(id)) }
 
@@ -72,6 +75,7 @@ pub fn Placement.swap(edit self, a: Node, b: Node) {
 // all the others, which saves a swap.
 pub fn Placement.rotate(edit self, nodes: [Node]) {
   proved require nodes.size > 0, are_distinct(nodes), every node in nodes { node < @occupants.size }
+  proved require every node in nodes { @occupants[node] is not none }
   proved require every i in 1..nodes.size { is_edge(@edges, nodes[i - 1], nodes[i]) }
   proved require is_edge(@edges, nodes[nodes.size - 1], nodes[0])
   claim @swaps.size == old @swaps.size + nodes.size - 1 and @occupants.size == old @occupants.size
@@ -107,11 +111,13 @@ fn Placement.best_cut(self, nodes: [Node]) -> Size {
 // Rotates nodes without using an edge from the last to the first.
 fn Placement.rotate_path(edit self, nodes: [Node]) {
   proved require nodes.size > 0, are_distinct(nodes), every node in nodes { node < @occupants.size }
+  proved require every node in nodes { @occupants[node] is not none }
   proved require every i in 1..nodes.size { is_edge(@edges, nodes[i - 1], nodes[i]) }
   claim @swaps.size == old @swaps.size + nodes.size - 1 and @occupants.size == old @occupants.size
   claim every id in 0..@tokens.size { is_rotated(nodes, 0, (old self).node_of(id), @node_of(id)) }
 
   for i in reverse 0..nodes.size - 1 {
+    invariant every node in nodes { @occupants[node] is not none }
     invariant every id in 0..@tokens.size {
       is_rotated(nodes, i, (old self).node_of(id), @node_of(id))
     }
