@@ -9,7 +9,8 @@ import ./region { Region }
 import ./sweep
 import ./traffic { Count, Traffic }
 
-pub fn sort(graph: Graph, edit draft: Draft) {
+// Leaves the draft unfinished if it comes to need more than `max_swaps`.
+pub fn sort(graph: Graph, edit draft: Draft, max_swaps: i128) {
   proved require draft.targets.size == graph.node_count()
   claim draft.targets.size == graph.node_count()
 
@@ -21,12 +22,12 @@ pub fn sort(graph: Graph, edit draft: Draft) {
     for nodes in replace(edit parts, []) {
       invariant are_parts(parts, graph.node_count())
 
-      if draft.is_late() { return }
+      if draft.is_late() or draft.swaps.size >= max_swaps { return }
       if nodes.all(node => draft.is_settled(node)) { continue }
 
       region = Region(graph, draft.targets, nodes)
       sides = halves.sides(region.graph)
-      cross(region, sides, nodes, edit draft)
+      cross(region, sides, nodes, edit draft, max_swaps)
       for side in Side.all { parts.push(nodes_on(side, sides, nodes)) }
     }
   }
@@ -51,7 +52,7 @@ fn nodes_on(side: Side, sides: [Side], nodes: [Node]) -> List<Node> {
 }
 
 // Sends each of the region's tokens to its side. The draft knows the region's node i as `nodes[i]`.
-fn cross(region: Region, sides: [Side], nodes: [Node], edit draft: Draft) {
+fn cross(region: Region, sides: [Side], nodes: [Node], edit draft: Draft, max_swaps: i128) {
   proved require sides.size == region.targets.size, nodes.size == region.targets.size
   proved require every node in nodes { node < draft.targets.size }
   claim draft.targets.size == old draft.targets.size
@@ -69,7 +70,7 @@ fn cross(region: Region, sides: [Side], nodes: [Node], edit draft: Draft) {
     for to in around { offer(edit ready, hops, wishes, draft, nodes, from, to) }
   }
 
-  while ready.pop(comes_first) is some(Hop { from, to, .. }) {
+  while draft.swaps.size < max_swaps and ready.pop(comes_first) is some(Hop { from, to, .. }) {
     invariant are_hops_among(ready.items(), nodes.size)
     decreases (traffic.total(hops), ready.size)
 

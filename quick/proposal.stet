@@ -16,6 +16,10 @@ import ./region { Region }
 
 type Method = sort_clique | sort_line | sort_grid | halve | overtake
 
+// Halving is given up once it has made this many times the ordinary plan's swaps. It seldom makes
+// four times as many, but a half that's cut off from a hub can need enough to fill the memory.
+const max_detour = 200
+
 // Returns swaps to make in place of the ordinary plan's, which a piece keeps if nothing is quicker.
 pub fn propose(graph: Graph, tokens: [Token], distances: [Int], ordinary: [Swap]) -> List<Swap> {
   proved require have_own_places(graph.node_count(), tokens), distances.size == tokens.size
@@ -78,8 +82,9 @@ fn quickest(graph: Graph, targets: [Node?], take piece: Piece) -> List<Swap> {
   if piece.rounds == piece.longest_distance { return piece.swaps }
 
   region = Region(graph, targets, piece.nodes)
+  max_swaps = max_detour * i128(piece.swaps.size)
   for method in methods_for(region.graph) {
-    draft = attempt(method, region, piece.rounds)
+    draft = attempt(method, region, piece.rounds, max_swaps)
     if draft.is_done() and not draft.is_late() {
       piece.swaps = draft.swaps.map(((a, b)) => (Int(piece.nodes[a]), Int(piece.nodes[b])))
       piece.rounds = draft.rounds
@@ -89,7 +94,7 @@ fn quickest(graph: Graph, targets: [Node?], take piece: Piece) -> List<Swap> {
   piece.swaps
 }
 
-fn attempt(method: Method, region: Region, rounds_to_beat: Size) -> Draft {
+fn attempt(method: Method, region: Region, rounds_to_beat: Size, max_swaps: i128) -> Draft {
   claim result.targets.size == region.targets.size
 
   var draft = Draft(region.targets, rounds_to_beat)
@@ -97,10 +102,10 @@ fn attempt(method: Method, region: Region, rounds_to_beat: Size) -> Draft {
     :sort_clique => clique.sort(edit draft)
     :sort_line => line.sort(region.graph, edit draft)
     :sort_grid => if Grid.find(region.graph) is some(found) { found.sort(edit draft) }
-    :halve => halving.sort(region.graph, edit draft)
+    :halve => halving.sort(region.graph, edit draft, max_swaps)
     :overtake => {
       overtaking.advance(region.graph, edit draft)
-      halving.sort(region.graph, edit draft)
+      halving.sort(region.graph, edit draft, max_swaps)
     }
   }
 

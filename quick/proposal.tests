@@ -23,7 +23,13 @@ test "halving and overtaking each finish any connected graph" (node_count: NodeC
 
   graph = Graph(node_count, edges)
   for method in [Method.halve, :overtake] {
-    draft = attempt(method, Region(graph, targets, nodes.sorted()), 10_000)
+    draft = attempt(method, Region(graph, targets, nodes.sorted()), 10_000, 100_000)
     expect draft.is_done() and check.does_the_job(graph, tokens, draft.swaps)
   }
+}
+
+test "halving gives up at its limit on swaps" {
+  square = Region(Graph(4, [(0, 1), (1, 2), (2, 3), (3, 0)]), [1, 2, 3, 0], [0, 1, 2, 3])
+  draft = attempt(:halve, square, 100, 2)
+  expect draft.swaps.size == 2 and not draft.is_done()
 }
