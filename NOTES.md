@@ -21,4 +21,5 @@ Rules 1 to 7 are about both the ordinary plan and the quick plan.
 - Sharing a node is a fault of the later token. If one token has several faults, being off the graph comes first, then a shared start, and then a shared target.
 - The ordinary plan makes only the spec's two moves. The quick plan may make any swaps along edges.
 - If the quick plan can't finish a connected piece sooner, that piece keeps the ordinary plan's swaps.
+- On a shape with no formula, the quick plan gives up halving once that has made 200 times the ordinary plan's swaps, even if it might have finished sooner.
 - A piece that has two of the shapes with a limit on rounds gets the lower limit. So a ring of three takes at most 2.

@@ -29,9 +29,40 @@ It prints:
 
 demo/main.stet sorts a rack of crates, and draws it after each round. Build it with `stet build demo/main.stet -o tmp/demo`.
 
+## Which plan to choose
+
+There are two calls, which take the same request and give the same kind of answer.
+
+- `plan` makes the **ordinary plan**. Choose it if swaps run one at a time, or each has a cost. It never has more than four times the fewest swaps, but its rounds can be far from the fewest.
+- `quick_plan` makes the **quick plan**. Choose it if the swaps of a round really run together. It never has more rounds than the ordinary plan, and a connected piece only gets more swaps if it finishes sooner. It takes longer to make.
+
+A quick plan keeps to these limits, for any tokens. It finds the shapes by itself, however they're numbered, and separate pieces work at the same time.
+
+| A connected piece that is | Rounds, at most |
+|-|-|
+| a line or a ring of n nodes | n |
+| a whole rectangular grid of a × b nodes, where a ≤ b | 2a + b |
+| nodes that are all joined to each other | two |
+
+Other shapes have no formula. Full racks with broken links or odd corners gain a great deal, and half-empty ones about halve their rounds. Little is gained where most tokens have to pass one node, as in a bushy tree, and nothing on a star.
+
+| A token on every node of a | Swaps: bound | ordinary | quick | Rounds: bound | ordinary | quick | Time: ordinary | quick |
+|-|-:|-:|-:|-:|-:|-:|-:|-:|
+| 30 × 30 grid, shuffled | 9,167 | 14,449 | 18,365 | 50 | 1,495 | 83 | 0.01 s | 0.04 s |
+| 100 × 100 grid, shuffled | 334,256 | 521,159 | 704,455 | 182 | 23,266 | 292 | 0.82 s | 3.99 s |
+| 100 × 100 grid with 7% of links broken, shuffled | 342,160 | 548,993 | 708,707 | 182 | 24,303 | 440 | 0.96 s | 4.50 s |
+| 1,000 × 1,000 grid, with short trips | 1,000,000 | 1,500,000 | 1,500,000 | 3 | 6 | 4 | 1.09 s | 2.42 s |
+| line of 2,000, reversed | 1,000,000 | 1,999,000 | 1,999,000 | 1,999 | 1,986,880 | 2,000 | 0.26 s | 0.52 s |
+| line of a million, shifted by one | 999,999 | 999,999 | 999,999 | 999,999 | 999,999 | 999,999 | 0.57 s | 0.66 s |
+| binary tree of 10,000, shuffled | 102,849 | 135,387 | 146,017 | 25 | 17,428 | 7,536 | 0.26 s | 0.79 s |
+| star of 10,000, shuffled | 9,999 | 10,007 | 10,007 | 2 | 10,007 | 10,007 | 0.01 s | 0.01 s |
+| graph of two joined halves of 500, shuffled | 742 | 1,073 | 2,795 | 2 | 503 | 16 | 0.02 s | 0.16 s |
+
+Those come from bench/main.stet.
+
 ## The request
 
-`plan(node_count, edges, tokens)` is the only call. Nodes are numbered from 0, and each costs memory even if nothing names it, so renumber sparse ids first. Edges go both ways, and it does no harm if one is repeated or joins a node to itself.
+Both calls take `(node_count, edges, tokens)`. Nodes are numbered from 0, and each costs memory even if nothing names it, so renumber sparse ids first. Edges go both ways, and it does no harm if one is repeated or joins a node to itself.
 
 There may be fewer tokens than nodes. Whatever is on the other nodes may end up anywhere, so if something has to end where it is, give it a token whose target is its start.
 
@@ -53,29 +84,28 @@ Otherwise the call fails with a `Refusal`, whose numbers are positions in your l
 
 ## How it works
 
-Each token that isn't home has an arrow to every neighbor that's nearer to its target. The planner follows arrows until they loop or stop. It rotates a loop, which brings each token on it one step nearer, beginning at a node that's free early so that rotations can overlap. Where they stop, the last token steps forward, and nudges aside the token that's home there, if there is one. Each swap then goes in the first round after the earlier swaps on its two nodes.
+Each token that isn't home has an arrow to every neighbor that's nearer to its target. The ordinary plan follows arrows until they loop or stop. It rotates a loop, which brings each token on it one step nearer, beginning at a node that's free early so that rotations can overlap. Where they stop, the last token steps forward, and nudges aside the token that's home there, if there is one. Each swap then goes in the first round after the earlier swaps on its two nodes.
 
-The method aims for few swaps, and **the rounds can be far from the fewest**. On a line, a token can only overtake one that's already home, and without that rule the reversed line below could be done in 2,000 rounds. A loop's swaps also run one after another, so a shuffle of 1,000 nodes that are all joined took 779 rounds, where two would do.
+That keeps the swaps few, but a token can only overtake one that's already home, and a loop's swaps run one after another.
 
-| A token on every node of a | Swaps | Lower bound | Rounds | Time |
-|-|-:|-:|-:|-:|
-| 30 × 30 grid, shuffled | 14,449 | 9,167 | 1,495 | 0.02 s |
-| 100 × 100 grid, shuffled | 521,159 | 334,256 | 23,266 | 1.4 s |
-| 1,000 × 1,000 grid, with short trips | 1,500,000 | 1,000,000 | 6 | 1.7 s |
-| binary tree of 10,000, shuffled | 135,387 | 102,849 | 17,428 | 0.5 s |
-| line of 2,000, reversed | 1,999,000 | 1,000,000 | 1,986,880 | 0.5 s |
-| line of a million, shifted by one | 999,999 | 999,999 | 999,999 | 1.0 s |
-| star of 10,000, shuffled | 10,007 | 9,999 | 10,007 | 0.01 s |
-| graph of two joined halves of 500, shuffled | 1,073 | 742 | 503 | 0.03 s |
+The quick plan starts from the ordinary one. On each connected piece it tries those of these methods that suit the shape, and keeps whichever finishes first. They're in quick/.
 
-Those come from bench/main.stet. Each token can cost a search of the nodes that are nearer to its target than it is, with all their edges, and memory for those on its shortest paths. So **time can grow as tokens times edges**, even if trips are short. Shuffles took 11 s on two joined stars of 40,000 each, 41 s on a binary tree of 100,000, and 74 s and 4 GB on a 250 × 250 grid.
+- A line or a ring gets an odd-even sort. A whole grid gets three, along its rows, its columns and its rows again. Nodes that are all joined get two reflections of each cycle of tokens.
+- *Halving* cuts the piece in two, sends each token to its target's half by paths that share out the load, and does the same in each half.
+- *Overtaking* moves all the tokens along their arrows at once, and lets one push aside another that has less far to go. Halving finishes whatever that leaves.
+
+## What planning costs
+
+In the ordinary plan, each token can cost a search of the nodes that are nearer to its target than it is, with all their edges, and memory for those on its shortest paths. So **time can grow as tokens times edges**, even if trips are short. Shuffles took 11 s on two joined stars of 40,000 each, 41 s on a binary tree of 100,000, and 74 s and 4 GB on a 250 × 250 grid.
+
+The quick plan usually takes two to seven times as long. With 10,000 nodes shuffled, grids, bushy trees and graphs with hubs took under 10 s and 200 MB. Lines, rings and ladders of that size need tens of millions of swaps, and took up to 36 s and 3 GB. It took 100 s on those two stars, 80 s on that tree, and 4 minutes and 5 GB on that grid. **Hubs cost the most**, since each swap at a hub reads all its edges: a line of 100,000 with a hub joined to every node took 8 minutes and 1 GB and gained nothing, where the ordinary plan took 0.1 s.
 
 ## What's proved
 
-These hold for every request. They're claims on `plan` in tokenswap.stet, in words that terms.stet defines.
+These hold for every request, and for both plans unless they name one. They're claims on `plan` and `quick_plan` in tokenswap.stet, in words that terms.stet defines.
 
 - Every swap uses an edge of the graph, between two different nodes.
-- Replaying the swaps puts every token on its target.
+- Replaying the swaps puts every token on its target, and never swaps two nodes that are both empty.
 - The rounds hold those same swaps, and replaying them puts every token on its target too.
 - No node appears twice in one round, and no round is empty.
 - Each node makes its swaps in the same order in `rounds` as in `swaps`, and each swap is in the earliest round that this order allows. Other swaps might need fewer rounds.
@@ -84,21 +114,27 @@ These hold for every request. They're claims on `plan` in tokenswap.stet, in wor
 - A refusal comes before any search for a token's shortest paths, which is the costly part of planning.
 - The distances are the true ones, the lower bound is half their total rounded up, and no sequence of swaps can do the job in fewer.
 - The lower bound on rounds is the longest distance, or 0 with no tokens, and no rounds can do the job in fewer.
-- A plan has at most twice as many swaps as the total distance, and so at most four times as many as the best plan.
+- An ordinary plan has at most twice as many swaps as the total distance, and so at most four times as many as the best plan.
+- A quick plan never has more rounds than the ordinary plan, and has the same distances and lower bounds.
 - Every call ends, and none panics, unless memory runs out.
 
-One more is a claim on `Board.arrows` in planner/board.stet: before every move, each token has an arrow to every neighbor that's nearer to its target, and to no other node.
+The quick plan's methods aren't proved to be right. Instead their swaps are checked on every call, by a proved replay and a count of their rounds, and if that failed you'd get the ordinary plan.
+
+One more is a claim on `Board.arrows` in planner/board.stet: before every move of the ordinary plan, each token has an arrow to every neighbor that's nearer to its target, and to no other node.
 
 The proofs stop at what a plan holds. They don't limit time or memory, or compare the number of rounds with the fewest possible.
 
 ## What's only tested
 
-- The sizes in the table above. test/large.sh reads them from this page, and fails if a plan's swaps or rounds differ by more than 5%. tests/sizes.tests also lets no plan grow by more than 5% on shuffles of a tree of 500, a ring of 100 and a half-empty grid.
-- That turning a full ring takes under two rounds for each node, or four for an exact half turn.
-- That repeating an edge, or joining a node to itself, leaves the plan the same.
+- The quick plan's limits for lines, rings, grids and nodes that are all joined, alone and beside other pieces.
+- That a quick plan gains anything on other shapes. tests/racks.tests holds seven of them to within 10% of their measured rounds.
+- That a piece only gets more swaps in a quick plan if it finishes sooner, and gets none if its tokens all start at home.
+- The sizes in the table above. test/large.sh reads them from this page, and fails if a plan's swaps or rounds differ by more than 5%. tests/sizes.tests also lets no ordinary plan grow by more than 5% on shuffles of a tree of 500, a ring of 100 and a half-empty grid.
+- That turning a full ring by the ordinary plan takes under two rounds for each node, or four for an exact half turn.
+- That repeating an edge, or joining a node to itself, leaves either plan the same.
 - The wording of refusals, and the plan in the example.
-- That every swap brings some token nearer, which of its arrows a token takes, and where a rotation begins. These affect only how short a plan is.
+- That every swap of an ordinary plan brings some token nearer, which of its arrows a token takes, and where a rotation begins. These affect only how short a plan is.
 
-The tests also replay plans on a plain model, and compare them with the best plan for every arrangement on every graph of four nodes. A negative `node_count` doesn't fit its type, which is checked in the caller as it runs.
+The tests also replay plans on a plain model, and compare ordinary ones with the best plan for every arrangement on every graph of four nodes. A negative `node_count` doesn't fit its type, which is checked in the caller as it runs.
 
-The times and the memory above were measured by hand. The only checks on them are time limits. test/large.sh has ten minutes, and tests/work.tests has 30 seconds for each of a large refusal and some requests whose trips pass a hub of 100,000 edges or more.
+The times and the memory above were measured by hand. The only checks on them are time limits. test/large.sh has ten minutes, and a minute for each quick plan of a 100 × 100 grid. tests/work.tests has 30 seconds for each of a large refusal and some requests whose trips pass a hub of 100,000 edges or more.

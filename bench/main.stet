@@ -2,7 +2,7 @@
 // the rows of the table in README.md, and test/large.sh compares the two.
 
 import random
-import tokenswap { Edge, Swap, Token }
+import tokenswap { Edge, Plan, Refusal, Swap, Token }
 
 fn grid(width: Size, height: Size) -> List<Edge> {
   var edges = List<Edge>()
@@ -12,6 +12,11 @@ fn grid(width: Size, height: Size) -> List<Edge> {
   }
 
   edges
+}
+
+// A square grid that lacks the link to the right of every seventh node.
+fn broken_grid(side: Size) -> List<Edge> {
+  grid(side, side).filter(((a, b)) => b != a + 1 or a % 7 != 0)
 }
 
 fn tree(node_count: Size, parent_of: fn(Int) -> Int) -> List<Edge> {
@@ -39,10 +44,10 @@ fn brings_home(swaps: [Swap], tokens: [Token]) -> Bool {
   targets.is_sorted()
 }
 
-// There's a token on every node, in the order of the nodes.
-fn measure(name: Str, edges: [Edge], tokens: [Token]) {
+// Returns a plan that has been replayed, and how long it took to make.
+fn time(tokens: [Token], make_plan: fn() -> Plan fails Refusal) -> (Plan, Text) {
   started = Clock.monotonic()
-  plan = tokenswap.plan(tokens.size, edges, tokens)
+  plan = make_plan()
   elapsed = Clock.monotonic() - started
 
   if not brings_home(plan.swaps, tokens) { panic("the swaps don't work") }
@@ -50,14 +55,31 @@ fn measure(name: Str, edges: [Edge], tokens: [Token]) {
     panic("the rounds don't work")
   }
 
-  sizes = [plan.swaps.size, plan.lower_bound, plan.rounds.size].map(size => size.with_commas())
-  Console.print("| {name} | {sizes.join(" | ")} | {elapsed.float_seconds().to_fixed(2)} s |")
+  (plan, "{elapsed.float_seconds().to_fixed(2)} s")
+}
+
+// There's a token on every node, in the order of the nodes.
+fn measure(name: Str, edges: [Edge], tokens: [Token]) {
+  (ordinary, ordinary_time) = time(tokens, () => tokenswap.plan(tokens.size, edges, tokens))
+  (quick, quick_time) = time(tokens, () => tokenswap.quick_plan(tokens.size, edges, tokens))
+  sizes = [
+    ordinary.lower_bound,
+    ordinary.swaps.size,
+    quick.swaps.size,
+    ordinary.lower_bound_on_rounds,
+    ordinary.rounds.size,
+    quick.rounds.size,
+  ]
+
+  cells = sizes.map(size => size.with_commas()).join(" | ")
+  Console.print("| {name} | {cells} | {ordinary_time} | {quick_time} |")
 }
 
 fn main() {
   million = 1_000_000
   measure("30 × 30 grid, shuffled", grid(30, 30), shuffled(900))
   measure("100 × 100 grid, shuffled", grid(100, 100), shuffled(10_000))
+  measure("100 × 100 grid with 7% of links broken, shuffled", broken_grid(100), shuffled(10_000))
   measure(
     "1,000 × 1,000 grid, with short trips",
     grid(1000, 1000),

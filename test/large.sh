@@ -10,6 +10,7 @@ cat "$folder/rows"
 
 # README.md has to report the same requests, with the same lower bounds, and with swaps and rounds
 # that are within 5%. The requests never vary, so only a change to the planner can move these.
+# A quick plan for a 100 × 100 grid also has to be made in under a minute.
 awk -F ' *[|] *' '
   function complain(message) { print message; failed = 1 }
   function number(cell) { gsub(",", "", cell); return cell + 0 }
@@ -25,9 +26,13 @@ awk -F ' *[|] *' '
   {
     split(rows[$2], reported)
     delete rows[$2]
-    compare("swaps", 3, 5)
-    compare("lower bound", 4, 0)
-    compare("rounds", 5, 5)
+    compare("lower bound", 3, 0)
+    compare("ordinary swaps", 4, 5)
+    compare("quick swaps", 5, 5)
+    compare("lower bound on rounds", 6, 0)
+    compare("ordinary rounds", 7, 5)
+    compare("quick rounds", 8, 5)
+    if ($2 ~ /^100 × 100 grid/ && number($10) >= 60) complain($2 ": the quick plan took " $10)
   }
 
   END {
