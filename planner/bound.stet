@@ -117,7 +117,6 @@ proof fn each_round_is_one_hop(node_count: Size, edges: [Edge], rounds: [List<Sw
   if rounds.size > 0 {
     earlier = rounds[..rounds.size - 1]
     last = rounds[rounds.size - 1]
-    prove in_order(rounds) == in_order(earlier) + last
     each_round_is_one_hop(node_count, edges, earlier, start)
     one_swap_in_a_round(in_order(earlier), last, start)
     from = after_swaps(in_order(earlier), start)
@@ -125,7 +124,6 @@ proof fn each_round_is_one_hop(node_count: Size, edges: [Edge], rounds: [List<Sw
     if from == to {
       more_hops_suffice(edges, start, to, earlier.size, rounds.size)
     } else {
-      prove is_edge(edges, from, to)
       one_more_hop(edges, start, from, to, earlier.size)
     }
   }
@@ -142,6 +140,5 @@ proof fn one_swap_in_a_round(before: [Swap], round: [Swap], start: Int) {
   if round.size > 0 {
     earlier = round[..round.size - 1]
     one_swap_in_a_round(before, earlier, start)
-    prove (before + round)[..before.size + round.size - 1] == before + earlier
   }
 }

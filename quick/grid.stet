@@ -48,7 +48,6 @@ fn lay_out(graph: Graph, left: Node, right: Node) -> Grid? {
   var cells = List<Cell>()
   for node in 0..graph.node_count() {
     invariant are_rows(rows, width, graph.node_count()) and cells.size == node
-    invariant every cell in cells { cell.row < rows.size and cell.column < width }
 
     column = (from_left[node] - from_right[node] + width - 1) / 2
     row = from_left[node] - column

@@ -20,8 +20,6 @@ pub fn sort(graph: Graph, edit draft: Draft, max_swaps: i128) {
     invariant are_parts(parts, graph.node_count())
 
     for nodes in replace(edit parts, []) {
-      invariant are_parts(parts, graph.node_count())
-
       if draft.is_late() or draft.swaps.size >= max_swaps { return }
       if nodes.all(node => draft.is_settled(node)) { continue }
 

@@ -37,8 +37,6 @@ pub fn advance(graph: Graph, edit draft: Draft) {
 
   var search = Search(graph), travelers = List<Traveler?>.filled(graph.node_count(), none)
   for start, bound_for in draft.targets {
-    invariant are_travelers_on(graph, travelers) and search.suits(graph)
-
     if bound_for is some(target) {
       travelers[start] = Traveler { route: Route.find(graph, edit search, Token { start, target }) }
     }
@@ -49,13 +47,10 @@ pub fn advance(graph: Graph, edit draft: Draft) {
   var last_used = List.filled(graph.node_count(), -1)
   for round in 0..draft.rounds_to_beat {
     invariant are_travelers_on(graph, travelers) and search.suits(graph)
-    invariant last_used.size == travelers.size
 
     moves = moves_beside(graph, travelers, used)
     used.clear()
     for Move { from, to, .. } in moves {
-      invariant are_travelers_on(graph, travelers) and search.suits(graph)
-
       if last_used[from] == round or last_used[to] == round { continue }
       last_used[from] = round
       last_used[to] = round

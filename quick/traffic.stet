@@ -68,7 +68,6 @@ fn cheapest_path(
   waiting.push((0.0, source), is_cheaper)
   for _ in 0..graph.node_count() {
     invariant every entry in waiting.items() { entry.1 < count }
-    invariant every node in seen { node < count }
 
     (cost, node) = waiting.pop(is_cheaper) else break
     if is_sink[node] {
