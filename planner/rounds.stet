@@ -26,6 +26,37 @@ pub fn pack(node_count: Size, swaps: [Swap]) -> List<List<Swap>> {
   rounds
 }
 
+// Regroups the rounds that `pack` made, so that none has more than `cap` swaps. Each round takes
+// the swaps that are ready, and if there are too many, those that come first in `uncapped`.
+//
+// That needs no queue. A swap waits for one of the uncapped round before its own, and every round
+// from there on is full but the last. So it goes in that last round, or else in one after it.
+pub fn spread(node_count: Size, take uncapped: List<List<Swap>>, cap: Int) -> List<List<Swap>> {
+  proved require cap >= 1
+
+  var rounds = List<List<Swap>>(), free_from = List<Size>.filled(node_count, 0)
+  for batch in take uncapped {
+    unfinished = max(rounds.size - 1, 0)
+    for swap in batch {
+      ready = max(free_from[swap.0], free_from[swap.1])
+      at = round_with_room(rounds, max(ready, unfinished), cap)
+      add_to_round(edit rounds, at, swap)
+      free_from[swap.0] = at + 1
+      free_from[swap.1] = at + 1
+    }
+  }
+
+  rounds
+}
+
+// The round `wanted` if it has room, or else the last round if that has, or else a new one.
+fn round_with_room(rounds: [List<Swap>], wanted: Size, cap: Int) -> Size {
+  proved require wanted <= rounds.size
+
+  if wanted == rounds.size or rounds[wanted].size < cap { return wanted }
+  if rounds[rounds.size - 1].size < cap { rounds.size - 1 } else { rounds.size }
+}
+
 fn add_to_round(edit rounds: List<List<Swap>>, at: Size, swap: Swap) {
   proved require at <= rounds.size
   proved require every later in at..rounds.size {

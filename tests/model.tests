@@ -1,6 +1,7 @@
 // The spec's rules, checked in the plainest way and with none of the package's code.
 
 import tokenswap { Edge, Plan, Swap, Token }
+import ./requests { span }
 
 pub fn expect_valid(node_count: Size, edges: [Edge], tokens: [Token], plan: Plan) {
   expect_job_done(node_count, edges, tokens, plan)
@@ -38,6 +39,31 @@ pub fn expect_valid_quick(
     }
   }
 }
+
+// The rounds that these swaps make under a cap, worked out one round at a time. Each takes the
+// swaps that are ready, and of too many, those that run earliest with no cap and then the first.
+pub fn capped_rounds(swaps: [Swap], cap: Int) -> List<List<Swap>> {
+  var uncapped_round = List<Int>()
+  for id, swap in swaps {
+    earlier = span(0, id).filter(other => share_a_node(swaps[other], swap))
+    uncapped_round.push(earlier.map(other => uncapped_round[other] + 1).max() else 0)
+  }
+
+  var waiting = span(0, swaps.size), rounds = List<List<Swap>>()
+  while not waiting.is_empty() {
+    ready = waiting.filter(id => {
+      not waiting.any(other => other < id and share_a_node(swaps[other], swaps[id]))
+    })
+
+    chosen = ready.sorted_by(id => (uncapped_round[id], id))[..min(cap, ready.size)]
+    rounds.push(chosen.map(id => swaps[id]))
+    waiting.retain(id => not chosen.has(id))
+  }
+
+  rounds
+}
+
+fn share_a_node(a: Swap, b: Swap) -> Bool { [a.0, a.1].any(node => node == b.0 or node == b.1) }
 
 // How many rounds it takes until no swap touches these nodes again.
 pub fn rounds_for(plan: Plan, nodes: Set<Int>) -> Int {

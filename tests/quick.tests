@@ -5,7 +5,7 @@ import tokenswap { Edge, Plan, Token }
 import ./model
 import ./requests {
   any_tokens, clique, cluttered, grid, line, rectangle, renamed, reversal, ring, shuffled_nodes,
-  tokens_to,
+  span, tokens_to,
 }
 
 // The quick plan, once the model has passed it.
@@ -107,8 +107,6 @@ test "each shape keeps to its limit beside the others, and beside a slow piece" 
   plan = checked_plan(node_count, cluttered(edges, edit rng), tokens)
   for (nodes, limit) in limits { expect model.rounds_for(plan, nodes) <= limit }
 }
-
-fn span(first: Int, end: Int) -> List<Int> { List.filled_by(end - first, at => first + at) }
 
 test "separate pieces work at the same time, and one that's in order is left alone" {
   turn = tokens_to(span(1, 50) + [0])

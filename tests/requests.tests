@@ -3,6 +3,8 @@
 import random
 import tokenswap { Edge, Token }
 
+pub fn span(first: Int, end: Int) -> List<Int> { List.filled_by(end - first, at => first + at) }
+
 pub fn line(node_count: Size) -> List<Edge> {
   List.filled_by(node_count - 1, node => (node, node + 1))
 }
