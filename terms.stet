@@ -18,6 +18,7 @@ pub type Refusal =
   | shared_start(Int, Int)
   | shared_target(Int, Int)
   | unreachable(Int)
+  | cap_below_one
 
 pub Refusal is Shown {
   fn text(self) -> Text {
@@ -27,6 +28,7 @@ pub Refusal is Shown {
       :shared_start(first, second) => "tokens {first} and {second} start on the same node"
       :shared_target(first, second) => "tokens {first} and {second} have the same target"
       :unreachable(token) => "token {token} has its target in a different piece of the graph"
+      :cap_below_one => "the cap has to allow at least one swap in a round"
     }
   }
 }
@@ -47,6 +49,11 @@ pub spec fn have_own_places(node_count: Int, tokens: [Token]) -> Bool {
       tokens[i].start != tokens[j].start and tokens[i].target != tokens[j].target
     }
   }
+}
+
+// There's no cap, or it allows a swap.
+pub spec fn is_valid_cap(cap: Int?) -> Bool {
+  if cap is some(most) { most >= 1 } else { true }
 }
 
 pub spec fn is_well_formed(node_count: Int, edges: [Edge], tokens: [Token]) -> Bool {
@@ -119,6 +126,7 @@ pub spec fn is_first_fault(
   refusal: Refusal,
 ) -> Bool {
   match refusal {
+    :cap_below_one => false  // The cap is judged before all of these, by `is_valid_cap`.
     :edge_off_graph(index) => edges.get(index) is some(edge)
       and are_in_range(node_count, edges[..index])
       and not are_in_range(node_count, [edge])
@@ -178,6 +186,12 @@ pub spec fn do_the_job(rounds: [List<Swap>], edges: [Edge], tokens: [Token]) -> 
   use_edges(in_order(rounds), edges)
     and bring_home(in_order(rounds), tokens)
     and every round in rounds { can_run_together(round) }
+}
+
+// No round has more swaps than the cap, if there is one.
+pub spec fn keep_to(rounds: [List<Swap>], cap: Int?) -> Bool {
+  most = cap else return true
+  every round in rounds { round.size <= most }
 }
 
 // The swaps that a node takes part in, in order.

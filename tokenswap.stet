@@ -15,8 +15,8 @@ import ./quick/check
 import ./quick/proposal
 import ./terms {
   all_move_tokens, are_connected, are_distances, bring_home, can_all_arrive, can_run_together,
-  do_the_job, in_order, is_first_fault, is_longest, is_well_formed, none_can_run_sooner, swaps_on,
-  use_edges,
+  do_the_job, in_order, is_first_fault, is_longest, is_valid_cap, is_well_formed, keep_to,
+  none_can_run_sooner, swaps_on, use_edges,
 }
 
 pub type Edge = terms.Edge
@@ -33,14 +33,16 @@ pub data Plan {
   distances: List<Int>,
   // Half the total distance, rounded up. No plan has fewer swaps, though the best may need more.
   lower_bound: Int,
-  // The longest distance, or 0 if there are no tokens. No plan has fewer rounds.
+  // The longest distance, or 0 if there are no tokens. With a cap, it's `lower_bound` divided by
+  // the cap and rounded up, if that's larger. No plan that keeps to the cap has fewer rounds.
   lower_bound_on_rounds: Int,
 }
 
 // Makes the ordinary plan, which puts every token on its target with few swaps. The nodes are
 // `0..node_count`, and edges go both ways. A node that no token starts on is empty, or holds
-// something that may end up anywhere.
-pub fn plan(node_count: Size, edges: [Edge], tokens: [Token]) -> Plan fails Refusal {
+// something that may end up anywhere. A `cap` is the most swaps that one round may hold.
+pub fn plan(node_count: Size, edges: [Edge], tokens: [Token], cap: Int? = none) -> Plan
+    fails Refusal {
   // Every swap uses a real edge, and replaying the swaps puts every token on its target.
   claim if succeeds {
     use_edges(result.swaps, edges) and bring_home(result.swaps, tokens)
@@ -60,13 +62,18 @@ pub fn plan(node_count: Size, edges: [Edge], tokens: [Token]) -> Plan fails Refu
     every round in result.rounds { not round.is_empty() and can_run_together(round) }
   }
 
-  // Each node makes its swaps in the same order either way, and each swap is in the earliest round
-  // that this order allows.
+  // No round has more swaps than the cap.
+  claim if succeeds { keep_to(result.rounds, cap) }
+
+  // Each node makes its swaps in the same order either way, and with no cap, each swap is in the
+  // earliest round that this order allows.
   claim if succeeds {
-    none_can_run_sooner(result.rounds) and every node: Int {
+    every node: Int {
       swaps_on(in_order(result.rounds), node) == swaps_on(result.swaps, node)
     }
   }
+
+  claim if succeeds and cap is none { none_can_run_sooner(result.rounds) }
 
   // The lower bound is half the total of the true distances, and no swaps can do the job in fewer.
   claim if succeeds {
@@ -85,25 +92,39 @@ pub fn plan(node_count: Size, edges: [Edge], tokens: [Token]) -> Plan fails Refu
     result.swaps.size <= 2 * result.distances.sum() <= 4 * result.lower_bound
   }
 
-  // The lower bound on rounds is the longest distance, and no rounds can do the job in fewer.
-  claim if succeeds { is_longest(result.distances, result.lower_bound_on_rounds) }
+  // With no cap, the lower bound on rounds is the longest distance.
+  claim if succeeds and cap is none { is_longest(result.distances, result.lower_bound_on_rounds) }
+
+  // With a cap, it's the larger of that and the rounds that `lower_bound` swaps would fill.
+  claim if succeeds and cap is some(most) {
+    result.lower_bound_on_rounds
+      == max(result.distances.max() else 0, (result.lower_bound + most - 1) / most)
+  }
+
+  // No rounds that keep to the cap can do the job in fewer.
   claim if succeeds {
     every other: List<List<Swap>> {
-      if do_the_job(other, edges, tokens) { other.size >= result.lower_bound_on_rounds }
+      if do_the_job(other, edges, tokens) and keep_to(other, cap) {
+        other.size >= result.lower_bound_on_rounds
+      }
     }
   }
 
   // A well-formed request is refused as unreachable exactly when some token's target lies in a
   // different piece, and otherwise gets a plan. The refusal names such a token.
-  spec well_formed = is_well_formed(node_count, edges, tokens)
+  spec well_formed = is_valid_cap(cap) and is_well_formed(node_count, edges, tokens)
   claim succeeds == (well_formed and can_all_arrive(edges, tokens))
   claim (fails :unreachable(_)) == (well_formed and not can_all_arrive(edges, tokens))
   claim if fails :unreachable(id) {
     tokens.get(id) is some(token) and not are_connected(edges, token.start, token.target)
   }
 
-  // A refusal names a fault that the request really has, and of several it names the first.
-  claim if fails refusal { is_first_fault(node_count, edges, tokens, refusal) }
+  // A refusal names a fault that the request really has, and of several it names the first. A cap
+  // below 1 comes before any other.
+  claim (fails :cap_below_one) == not is_valid_cap(cap)
+  claim if is_valid_cap(cap) and fails refusal {
+    is_first_fault(node_count, edges, tokens, refusal)
+  }
 
   // A refusal comes before any search for a token's paths, which is where the time and memory go.
   claim if fails { Search.shortest_paths never called }
@@ -112,6 +133,7 @@ pub fn plan(node_count: Size, edges: [Edge], tokens: [Token]) -> Plan fails Refu
   claim terminates
   claim never panics
 
+  if cap is some(most) and most < 1 { fail :cap_below_one }
   request.check(node_count, edges, tokens)
   graph = Graph(node_count, edges)
   pieces.check(graph, tokens)
@@ -136,10 +158,10 @@ pub fn plan(node_count: Size, edges: [Edge], tokens: [Token]) -> Plan fails Refu
   swaps = board.placement.swaps
   Plan {
     swaps,
-    rounds: rounds.pack(node_count, swaps),
+    rounds: rounds.schedule(node_count, swaps, cap),
     distances,
     lower_bound: bound.lower_bound(distances),
-    lower_bound_on_rounds: distances.max() else 0,
+    lower_bound_on_rounds: bound.lower_bound_on_rounds(distances, cap),
   }
 }
 

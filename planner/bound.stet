@@ -2,7 +2,8 @@
 
 import ../terms {
   Edge, Swap, Token, after_swaps, are_distances, are_in_range, bring_home, can_run_together,
-  do_the_job, have_own_places, in_order, is_edge, is_well_formed, is_within, use_edges,
+  do_the_job, have_own_places, in_order, is_edge, is_valid_cap, is_well_formed, is_within,
+  use_edges,
 }
 import ./lemmas { distance_is_least, more_hops_suffice, one_more_hop }
 
@@ -12,6 +13,14 @@ pub fn lower_bound(distances: [Int]) -> Int {
   claim result == (distances.sum() + 1) / 2
 
   distances.sum().ceil_div(2)
+}
+
+// A round moves a token by one hop at most, and makes no more swaps than the cap.
+pub fn lower_bound_on_rounds(distances: [Int], cap: Int?) -> Int {
+  proved require is_valid_cap(cap), every distance in distances { distance >= 0 }
+
+  longest = distances.max() else 0
+  if cap is some(most) { max(longest, lower_bound(distances).ceil_div(most)) } else { longest }
 }
 
 pub proof fn swaps_cover_the_distance(

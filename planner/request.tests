@@ -24,4 +24,5 @@ test "a refusal says what to mend" {
   expect "{Refusal.shared_start(0, 2)}" == "tokens 0 and 2 start on the same node"
   expect "{Refusal.shared_target(0, 2)}" == "tokens 0 and 2 have the same target"
   expect "{Refusal.unreachable(1)}" == "token 1 has its target in a different piece of the graph"
+  expect "{Refusal.cap_below_one}" == "the cap has to allow at least one swap in a round"
 }

@@ -1,8 +1,16 @@
 // Packs a sequence of swaps into rounds that can run together.
 
 import ../terms {
-  Swap, after_swaps, are_apart, are_in_range, can_run_together, in_order, none_can_run_sooner,
-  swaps_on,
+  Swap, after_swaps, are_apart, are_in_range, can_run_together, in_order, is_valid_cap,
+  none_can_run_sooner, swaps_on,
+}
+
+// Groups the swaps into rounds, which keep to the cap if there is one.
+pub fn schedule(node_count: Size, swaps: [Swap], cap: Int?) -> List<List<Swap>> {
+  proved require are_in_range(node_count, swaps), is_valid_cap(cap)
+
+  uncapped = pack(node_count, swaps)
+  if cap is some(most) { spread(node_count, uncapped, most) } else { uncapped }
 }
 
 // Puts each swap in the first round that comes after all the earlier swaps on its two nodes.
@@ -31,7 +39,7 @@ pub fn pack(node_count: Size, swaps: [Swap]) -> List<List<Swap>> {
 //
 // That needs no queue. A swap waits for one of the uncapped round before its own, and every round
 // from there on is full but the last. So it goes in that last round, or else in one after it.
-pub fn spread(node_count: Size, take uncapped: List<List<Swap>>, cap: Int) -> List<List<Swap>> {
+fn spread(node_count: Size, take uncapped: List<List<Swap>>, cap: Int) -> List<List<Swap>> {
   proved require cap >= 1
 
   var rounds = List<List<Swap>>(), free_from = List<Size>.filled(node_count, 0)

@@ -40,6 +40,25 @@ pub fn expect_valid_quick(
   }
 }
 
+// The rules of a plan with a cap, given the plan that it should get its swaps from.
+pub fn expect_valid_capped(
+  node_count: Size,
+  edges: [Edge],
+  tokens: [Token],
+  cap: Int,
+  capped: Plan,
+  uncapped: Plan,
+) {
+  expect_job_done(node_count, edges, tokens, capped)
+  expect capped.rounds.all(round => round.size <= cap)
+  expect capped.swaps == uncapped.swaps and capped.rounds == capped_rounds(uncapped.swaps, cap)
+  expect capped.distances == uncapped.distances and capped.lower_bound == uncapped.lower_bound
+
+  var bound = uncapped.lower_bound_on_rounds
+  while i128(bound) * cap < uncapped.lower_bound { bound += 1 }
+  expect capped.lower_bound_on_rounds == bound and bound <= capped.rounds.size
+}
+
 // The rounds that these swaps make under a cap, worked out one round at a time. Each takes the
 // swaps that are ready, and of too many, those that run earliest with no cap and then the first.
 pub fn capped_rounds(swaps: [Swap], cap: Int) -> List<List<Swap>> {
