@@ -166,10 +166,13 @@ pub fn plan(node_count: Size, edges: [Edge], tokens: [Token], cap: Int? = none) 
 }
 
 // Makes the quick plan for the same request, which may make more swaps to finish in fewer rounds.
-pub fn quick_plan(node_count: Size, edges: [Edge], tokens: [Token]) -> Plan fails Refusal {
-  // It never has more rounds than the ordinary plan, and has the same distances and lower bounds.
+// If its swaps would take longer under the cap than the ordinary plan's, it's the ordinary plan.
+pub fn quick_plan(node_count: Size, edges: [Edge], tokens: [Token], cap: Int? = none) -> Plan
+    fails Refusal {
+  // It never has more rounds than the ordinary plan with the same cap, and has the same distances
+  // and lower bounds.
   claim if succeeds {
-    plan(node_count, edges, tokens) returns ordinary
+    plan(node_count, edges, tokens, cap) returns ordinary
       and result.rounds.size <= ordinary.rounds.size
       and result.distances == ordinary.distances
       and result.lower_bound == ordinary.lower_bound
@@ -191,27 +194,37 @@ pub fn quick_plan(node_count: Size, edges: [Edge], tokens: [Token]) -> Plan fail
     every round in result.rounds { not round.is_empty() and can_run_together(round) }
   }
 
+  claim if succeeds { keep_to(result.rounds, cap) }
   claim if succeeds {
-    none_can_run_sooner(result.rounds) and every node: Int {
+    every node: Int {
       swaps_on(in_order(result.rounds), node) == swaps_on(result.swaps, node)
     }
   }
 
-  spec well_formed = is_well_formed(node_count, edges, tokens)
+  claim if succeeds and cap is none { none_can_run_sooner(result.rounds) }
+
+  spec well_formed = is_valid_cap(cap) and is_well_formed(node_count, edges, tokens)
   claim succeeds == (well_formed and can_all_arrive(edges, tokens))
   claim (fails :unreachable(_)) == (well_formed and not can_all_arrive(edges, tokens))
-  claim if fails refusal { is_first_fault(node_count, edges, tokens, refusal) }
+  claim (fails :cap_below_one) == not is_valid_cap(cap)
+  claim if is_valid_cap(cap) and fails refusal {
+    is_first_fault(node_count, edges, tokens, refusal)
+  }
+
   claim if fails { Search.shortest_paths never called }
   claim terminates
   claim never panics
 
-  ordinary = plan(node_count, edges, tokens)
+  ordinary = plan(node_count, edges, tokens, cap)
   graph = Graph(node_count, edges)
   swaps = proposal.propose(graph, tokens, ordinary.distances, ordinary.swaps)
 
-  // Only a bug in the proposal could fail either test, and the ordinary plan is then still right.
+  // Only a bug in the proposal could fail this test, and the ordinary plan is then still right.
   if not check.does_the_job(graph, tokens, swaps) { return ordinary }
-  packed = rounds.pack(node_count, swaps)
+
+  // Extra swaps can cost more rounds than they save, if there's a cap. Without one, only a bug
+  // could.
+  packed = rounds.schedule(node_count, swaps, cap)
   if packed.size > ordinary.rounds.size { return ordinary }
 
   Plan { ..ordinary, swaps, rounds: packed }
