@@ -34,9 +34,9 @@ demo/main.stet sorts a rack of crates, and draws it after each round. Build it w
 There are two calls, which take the same request and give the same kind of answer.
 
 - `plan` makes the **ordinary plan**. Choose it if swaps run one at a time, or each has a cost. It never has more than four times the fewest swaps, but its rounds can be far from the fewest.
-- `quick_plan` makes the **quick plan**. Choose it if the swaps of a round really run together. It never has more rounds than the ordinary plan, and a connected piece only gets more swaps if it finishes sooner. It takes longer to make.
+- `quick_plan` makes the **quick plan**. Choose it if the swaps of a round really run together. It never has more rounds than the ordinary plan, and with no cap, a connected piece only gets more swaps if it finishes sooner. It takes longer to make.
 
-A quick plan keeps to these limits, for any tokens. It finds the shapes by itself, however they're numbered, and separate pieces work at the same time.
+With no cap, a quick plan keeps to these limits, for any tokens. It finds the shapes by itself, however they're numbered, and separate pieces work at the same time.
 
 | A connected piece that is | Rounds, at most |
 |-|-|
@@ -60,9 +60,44 @@ Other shapes have no formula. Full racks with broken links or odd corners gain a
 
 Those come from bench/main.stet.
 
+## Capping the swaps in a round
+
+If you only have so many movers, give either call a `cap`, which is the most swaps that one round may hold, in all connected pieces together.
+
+```stet
+// Three separate lines, each with a token to carry from end to end, and only two movers.
+edges = [(0, 1), (1, 2), (3, 4), (4, 5), (6, 7), (7, 8)]
+tokens = [0, 3, 6].map(start => Token { start, target: start + 2 })
+
+plan = tokenswap.plan(9, edges, tokens, cap: 2)
+for round in plan.rounds { Console.print("{round}") }
+```
+
+It prints:
+
+```text
+[(0, 1), (3, 4)]
+[(6, 7), (1, 2)]
+[(4, 5), (7, 8)]
+```
+
+The plan makes the same swaps as with no cap, and each node makes its swaps in the same order. A swap is ready once the earlier swaps on its two nodes have run. Each round takes all the ready swaps, or as many as the cap allows, and those that run earliest with no cap go first.
+
+There's one exception. Under a tight cap, a quick plan's extra swaps can cost more rounds than they save. If it would take more rounds than the ordinary plan with that cap, `quick_plan` gives you the ordinary plan.
+
+| A token on every node of a | Swaps: bound | ordinary | quick | Rounds: bound | ordinary | quick | Time: ordinary | quick |
+|-|-:|-:|-:|-:|-:|-:|-:|-:|
+| 30 × 30 grid, shuffled, cap of 50 | 9,167 | 14,449 | 18,365 | 184 | 1,518 | 373 | 0.02 s | 0.07 s |
+| 30 × 30 grid, shuffled, cap of 10 | 9,167 | 14,449 | 18,365 | 917 | 1,993 | 1,840 | 0.02 s | 0.08 s |
+| 100 × 100 grid, shuffled, cap of 1,000 | 334,256 | 521,159 | 704,455 | 335 | 23,269 | 738 | 1.52 s | 7.18 s |
+| 1,000 × 1,000 grid, with short trips, cap of 2 | 1,000,000 | 1,500,000 | 1,500,000 | 500,000 | 750,000 | 750,000 | 1.44 s | 3.78 s |
+| line of 1,000, reversed, cap of 1 | 250,000 | 499,500 | 499,500 | 250,000 | 499,500 | 499,500 | 0.15 s | 0.24 s |
+
+These were timed on a slower machine than the first table. A cap costs one more pass over the swaps, which added up to about a quarter to the time, on plans of up to 18 million swaps.
+
 ## The request
 
-Both calls take `(node_count, edges, tokens)`. Nodes are numbered from 0, and each costs memory even if nothing names it, so renumber sparse ids first. Edges go both ways, and it does no harm if one is repeated or joins a node to itself.
+Both calls take `(node_count, edges, tokens)`, and a `cap` if you want one. Nodes are numbered from 0, and each costs memory even if nothing names it, so renumber sparse ids first. Edges go both ways, and it does no harm if one is repeated or joins a node to itself.
 
 There may be fewer tokens than nodes. Whatever is on the other nodes may end up anywhere, so if something has to end where it is, give it a token whose target is its start.
 
@@ -72,12 +107,13 @@ There may be fewer tokens than nodes. Whatever is on the other nodes may end up 
 | `rounds` | The same swaps in groups. Those of one round can run together, once the round before has ended. |
 | `distances` | How many edges each token starts from its target. |
 | `lower_bound` | Half the total distance, rounded up. The best plan may need more swaps than this. |
-| `lower_bound_on_rounds` | The longest distance, or 0 if there are no tokens. The best plan may need more rounds than this. |
+| `lower_bound_on_rounds` | The longest distance, or 0 if there are no tokens. With a cap, it's `lower_bound` divided by the cap and rounded up, if that's larger. The best plan may need more rounds than this. |
 
 Otherwise the call fails with a `Refusal`, whose numbers are positions in your lists.
 
 | Refusal | When |
 |-|-|
+| `:cap_below_one` | The cap is 0 or less. This comes before any other fault. |
 | `:edge_off_graph(edge)`, `:token_off_graph(token)` | It names a node that the graph doesn't have. |
 | `:shared_start(first, second)`, `:shared_target(first, second)` | Two tokens start on one node, or belong on one. |
 | `:unreachable(token)` | The request has none of the faults above, and this token's target lies in a different connected piece. |
@@ -126,15 +162,15 @@ The proofs stop at what a plan holds. They don't limit time or memory, or compar
 
 ## What's only tested
 
-- The quick plan's limits for lines, rings, grids and nodes that are all joined, alone and beside other pieces.
+- The quick plan's limits for lines, rings, grids and nodes that are all joined, with no cap, alone and beside other pieces.
 - That a quick plan gains anything on other shapes. tests/racks.tests holds seven of them to within 10% of their measured rounds.
-- That a piece only gets more swaps in a quick plan if it finishes sooner, and gets none if its tokens all start at home.
-- The sizes in the table above. test/large.sh reads them from this page, and fails if a plan's swaps or rounds differ by more than 5%. tests/sizes.tests also lets no ordinary plan grow by more than 5% on shuffles of a tree of 500, a ring of 100 and a half-empty grid.
+- That with no cap, a piece only gets more swaps in a quick plan if it finishes sooner, and gets none if its tokens all start at home.
+- The sizes in the tables above. test/large.sh reads them from this page, and fails if a plan's swaps or rounds differ by more than 5%. tests/sizes.tests also lets no ordinary plan grow by more than 5% on shuffles of a tree of 500, a ring of 100 and a half-empty grid.
 - That turning a full ring by the ordinary plan takes under two rounds for each node, or four for an exact half turn.
 - That repeating an edge, or joining a node to itself, leaves either plan the same.
-- The wording of refusals, and the plan in the example.
+- The wording of refusals, and the plans in the examples.
 - That every swap of an ordinary plan brings some token nearer, which of its arrows a token takes, and where a rotation begins. These affect only how short a plan is.
 
 The tests also replay plans on a plain model, and compare ordinary ones with the best plan for every arrangement on every graph of four nodes. A negative `node_count` doesn't fit its type, which is checked in the caller as it runs.
 
-The times and the memory above were measured by hand. The only checks on them are time limits. test/large.sh has ten minutes, and a minute for each quick plan of a 100 × 100 grid. tests/work.tests has 30 seconds for each of a large refusal and some requests whose trips pass a hub of 100,000 edges or more.
+The times and the memory above were measured by hand. The only checks on them are time limits. test/large.sh has ten minutes, a minute for each quick plan of a 100 × 100 grid, and ten seconds for each plan of the line of 1,000 with a cap of 1. tests/work.tests has 30 seconds for each of a large refusal and some requests whose trips pass a hub of 100,000 edges or more.

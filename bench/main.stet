@@ -59,9 +59,9 @@ fn time(tokens: [Token], make_plan: fn() -> Plan fails Refusal) -> (Plan, Text) 
 }
 
 // There's a token on every node, in the order of the nodes.
-fn measure(name: Str, edges: [Edge], tokens: [Token]) {
-  (ordinary, ordinary_time) = time(tokens, () => tokenswap.plan(tokens.size, edges, tokens))
-  (quick, quick_time) = time(tokens, () => tokenswap.quick_plan(tokens.size, edges, tokens))
+fn measure(name: Str, edges: [Edge], tokens: [Token], cap: Int? = none) {
+  (ordinary, ordinary_time) = time(tokens, () => tokenswap.plan(tokens.size, edges, tokens, cap))
+  (quick, quick_time) = time(tokens, () => tokenswap.quick_plan(tokens.size, edges, tokens, cap))
   sizes = [
     ordinary.lower_bound,
     ordinary.swaps.size,
@@ -94,4 +94,20 @@ fn main() {
   measure("binary tree of 10,000, shuffled", tree(10_000, node => (node - 1) / 2), shuffled(10_000))
   measure("star of 10,000, shuffled", tree(10_000, _ => 0), shuffled(10_000))
   measure("graph of two joined halves of 500, shuffled", two_halves(500), shuffled(1000))
+
+  measure("30 × 30 grid, shuffled, cap of 50", grid(30, 30), shuffled(900), cap: 50)
+  measure("30 × 30 grid, shuffled, cap of 10", grid(30, 30), shuffled(900), cap: 10)
+  measure("100 × 100 grid, shuffled, cap of 1,000", grid(100, 100), shuffled(10_000), cap: 1000)
+  measure(
+    "1,000 × 1,000 grid, with short trips, cap of 2",
+    grid(1000, 1000),
+    tokens_by(million, node => node ^ 3),
+    cap: 2,
+  )
+  measure(
+    "line of 1,000, reversed, cap of 1",
+    grid(1000, 1),
+    tokens_by(1000, node => 999 - node),
+    cap: 1,
+  )
 }

@@ -10,7 +10,8 @@ cat "$folder/rows"
 
 # README.md has to report the same requests, with the same lower bounds, and with swaps and rounds
 # that are within 5%. The requests never vary, so only a change to the planner can move these.
-# A quick plan for a 100 × 100 grid also has to be made in under a minute.
+# A quick plan for a 100 × 100 grid also has to be made in under a minute, and each plan for the
+# line of 1,000 with a cap of 1 in under ten seconds.
 awk -F ' *[|] *' '
   function complain(message) { print message; failed = 1 }
   function number(cell) { gsub(",", "", cell); return cell + 0 }
@@ -33,6 +34,8 @@ awk -F ' *[|] *' '
     compare("ordinary rounds", 7, 5)
     compare("quick rounds", 8, 5)
     if ($2 ~ /^100 × 100 grid/ && number($10) >= 60) complain($2 ": the quick plan took " $10)
+    if ($2 ~ /^line of 1,000,/ && (number($9) >= 10 || number($10) >= 10))
+      complain($2 ": the plans took " $9 " and " $10)
   }
 
   END {
