@@ -120,7 +120,7 @@ Otherwise the call fails with a `Refusal`, whose numbers are positions in your l
 
 ## How it works
 
-Each token that isn't home has an arrow to every neighbor that's nearer to its target. The ordinary plan follows arrows until they loop or stop. It rotates a loop, which brings each token on it one step nearer, beginning at a node that's free early so that rotations can overlap. Where they stop, the last token steps forward, and nudges aside the token that's home there, if there is one. Each swap then goes in the first round after the earlier swaps on its two nodes.
+Each token that isn't home has an arrow to every neighbor that's nearer to its target. The ordinary plan follows arrows until they loop or stop. It rotates a loop, which brings each token on it one step nearer, beginning at a node that's free early so that rotations can overlap. Where they stop, the last token steps forward, and nudges aside the token that's home there, if there is one. Each swap then goes in the first round after the earlier swaps on its two nodes. With a cap, the swaps are then taken in the order of those rounds, and each goes in the first such round that has room.
 
 That keeps the swaps few, but a token can only overtake one that's already home, and a loop's swaps run one after another.
 
@@ -138,20 +138,22 @@ The quick plan usually takes two to seven times as long. With 10,000 nodes shuff
 
 ## What's proved
 
-These hold for every request, and for both plans unless they name one. They're claims on `plan` and `quick_plan` in tokenswap.stet, in words that terms.stet defines.
+These hold for every request, with any cap or none, and for both plans unless they name one. They're claims about `plan` and `quick_plan` in tokenswap.stet, in words that terms.stet defines.
 
 - Every swap uses an edge of the graph, between two different nodes.
 - Replaying the swaps puts every token on its target, and never swaps two nodes that are both empty.
 - The rounds hold those same swaps, and replaying them puts every token on its target too.
 - No node appears twice in one round, and no round is empty.
-- Each node makes its swaps in the same order in `rounds` as in `swaps`, and each swap is in the earliest round that this order allows. Other swaps might need fewer rounds.
+- No round has more swaps than the cap.
+- Each node makes its swaps in the same order in `rounds` as in `swaps`. With no cap, each swap is in the earliest round that this order allows. With one, each round takes all the swaps that are ready, or as many as the cap allows. Other swaps, or another choice among the ready ones, might need fewer rounds.
+- A cap doesn't change the ordinary plan's `swaps`.
 - A well-formed request is refused as unreachable exactly when some token's target lies in a different connected piece, and the refusal names such a token. Every other well-formed request gets a plan, and no malformed one does.
-- Every refusal names a fault that the request really has, and of several it names the first: edges before tokens, each in the order given, and an unreachable target last.
+- Every refusal names a fault that the request really has, and of several it names the first: a cap below 1, then edges before tokens, each in the order given, and an unreachable target last.
 - A refusal comes before any search for a token's shortest paths, which is the costly part of planning.
 - The distances are the true ones, the lower bound is half their total rounded up, and no sequence of swaps can do the job in fewer.
-- The lower bound on rounds is the longest distance, or 0 with no tokens, and no rounds can do the job in fewer.
+- The lower bound on rounds is the longest distance, or 0 with no tokens. With a cap, it's the larger of that, and the lower bound on swaps divided by the cap and rounded up. No rounds that keep to the cap, if there is one, can do the job in fewer.
 - An ordinary plan has at most twice as many swaps as the total distance, and so at most four times as many as the best plan.
-- A quick plan never has more rounds than the ordinary plan, and has the same distances and lower bounds.
+- A quick plan never has more rounds than the ordinary plan with the same cap, and has the same distances and lower bounds.
 - Every call ends, and none panics, unless memory runs out.
 
 The quick plan's methods aren't proved to be right. Instead their swaps are checked on every call, by a proved replay and a count of their rounds, and if that failed you'd get the ordinary plan.
@@ -165,12 +167,14 @@ The proofs stop at what a plan holds. They don't limit time or memory, or compar
 - The quick plan's limits for lines, rings, grids and nodes that are all joined, with no cap, alone and beside other pieces.
 - That a quick plan gains anything on other shapes. tests/racks.tests holds seven of them to within 10% of their measured rounds.
 - That with no cap, a piece only gets more swaps in a quick plan if it finishes sooner, and gets none if its tokens all start at home.
+- That when too many swaps are ready for the cap, those that run earliest without it go first.
+- That a cap doesn't change a quick plan's swaps, unless the ordinary plan's would then finish sooner.
 - The sizes in the tables above. test/large.sh reads them from this page, and fails if a plan's swaps or rounds differ by more than 5%. tests/sizes.tests also lets no ordinary plan grow by more than 5% on shuffles of a tree of 500, a ring of 100 and a half-empty grid.
 - That turning a full ring by the ordinary plan takes under two rounds for each node, or four for an exact half turn.
 - That repeating an edge, or joining a node to itself, leaves either plan the same.
 - The wording of refusals, and the plans in the examples.
 - That every swap of an ordinary plan brings some token nearer, which of its arrows a token takes, and where a rotation begins. These affect only how short a plan is.
 
-The tests also replay plans on a plain model, and compare ordinary ones with the best plan for every arrangement on every graph of four nodes. A negative `node_count` doesn't fit its type, which is checked in the caller as it runs.
+The tests also replay plans on a plain model, compare capped rounds with a slow model's, and compare ordinary ones with the best plan for every arrangement on every graph of four nodes. A negative `node_count` doesn't fit its type, which is checked in the caller as it runs.
 
 The times and the memory above were measured by hand. The only checks on them are time limits. test/large.sh has ten minutes, a minute for each quick plan of a 100 × 100 grid, and ten seconds for each plan of the line of 1,000 with a cap of 1. tests/work.tests has 30 seconds for each of a large refusal and some requests whose trips pass a hub of 100,000 edges or more.

@@ -207,3 +207,22 @@ pub spec fn none_can_run_sooner(rounds: [List<Swap>]) -> Bool {
     }
   }
 }
+
+// A round with room for more leaves no ready swap behind. Each swap of a later round shares a node
+// with one that runs from that round on, but before it.
+pub spec fn none_wait_needlessly(rounds: [List<Swap>], cap: Int) -> Bool {
+  every at, round in rounds {
+    every swap in round {
+      every roomy in 0..at {
+        if rounds[roomy].size < cap { is_held_up(rounds, roomy, at, swap) }
+      }
+    }
+  }
+}
+
+// The swap shares a node with one in the rounds `from..until`.
+pub spec fn is_held_up(rounds: [List<Swap>], from: Int, until: Int, swap: Swap) -> Bool {
+  any at, round in rounds {
+    from <= at < until and any earlier in round { not are_apart(earlier, swap) }
+  }
+}

@@ -16,7 +16,7 @@ import ./quick/proposal
 import ./terms {
   all_move_tokens, are_connected, are_distances, bring_home, can_all_arrive, can_run_together,
   do_the_job, in_order, is_first_fault, is_longest, is_valid_cap, is_well_formed, keep_to,
-  none_can_run_sooner, swaps_on, use_edges,
+  none_can_run_sooner, none_wait_needlessly, swaps_on, use_edges,
 }
 
 pub type Edge = terms.Edge
@@ -74,6 +74,9 @@ pub fn plan(node_count: Size, edges: [Edge], tokens: [Token], cap: Int? = none) 
   }
 
   claim if succeeds and cap is none { none_can_run_sooner(result.rounds) }
+
+  // With a cap, each round takes all the swaps that are ready, or as many as the cap allows.
+  claim if succeeds and cap is some(most) { none_wait_needlessly(result.rounds, most) }
 
   // The lower bound is half the total of the true distances, and no swaps can do the job in fewer.
   claim if succeeds {
@@ -154,6 +157,14 @@ pub fn plan(node_count: Size, edges: [Edge], tokens: [Token], cap: Int? = none) 
     bound.rounds_cover_each_distance(node_count, edges, tokens, distances, other)
   }
 
+  prove every other: List<List<Swap>> {
+    if cap is some(most) and do_the_job(other, edges, tokens) and keep_to(other, cap) {
+      ((distances.sum() + 1) / 2).ceil_div(most) <= other.size
+    }
+  } by {
+    bound.capped_rounds_cover_the_distance(node_count, edges, tokens, distances, other, cap else 1)
+  }
+
   solver.solve(edit board)
   swaps = board.placement.swaps
   Plan {
@@ -202,6 +213,7 @@ pub fn quick_plan(node_count: Size, edges: [Edge], tokens: [Token], cap: Int? = 
   }
 
   claim if succeeds and cap is none { none_can_run_sooner(result.rounds) }
+  claim if succeeds and cap is some(most) { none_wait_needlessly(result.rounds, most) }
 
   spec well_formed = is_valid_cap(cap) and is_well_formed(node_count, edges, tokens)
   claim succeeds == (well_formed and can_all_arrive(edges, tokens))
@@ -228,4 +240,14 @@ pub fn quick_plan(node_count: Size, edges: [Edge], tokens: [Token], cap: Int? = 
   if packed.size > ordinary.rounds.size { return ordinary }
 
   Plan { ..ordinary, swaps, rounds: packed }
+}
+
+// A cap changes neither the ordinary plan's swaps, nor its distances or its lower bound on swaps.
+pub proof fn cap_keeps_the_swaps(node_count: Size, edges: [Edge], tokens: [Token], cap: Int) {
+  claim if plan(node_count, edges, tokens, cap) returns capped
+      and plan(node_count, edges, tokens) returns uncapped {
+    capped.swaps == uncapped.swaps
+      and capped.distances == uncapped.distances
+      and capped.lower_bound == uncapped.lower_bound
+  }
 }

@@ -24,18 +24,18 @@ pub fn lower_bound_on_rounds(distances: [Int], cap: Int?) -> Int {
 }
 
 pub proof fn swaps_cover_the_distance(
-  node_count: Int,
+  node_count: Size,
   edges: [Edge],
   tokens: [Token],
   distances: [Int],
   swaps: [Swap],
 ) {
-  require have_own_places(node_count, tokens), are_distances(edges, tokens, distances)
+  require is_well_formed(node_count, edges, tokens), are_distances(edges, tokens, distances)
   require use_edges(swaps, edges), bring_home(swaps, tokens)
   claim distances.sum() <= 2 * swaps.size
 
   prove every i, token in tokens { distances[i] <= times_moved(swaps, token.start) } by {
-    each_move_is_one_hop(edges, swaps, token.start)
+    each_move_is_one_hop(node_count, edges, swaps, token.start)
     distance_is_least(
       edges,
       token.start,
@@ -60,13 +60,13 @@ spec fn times_moved(swaps: [Swap], start: Int) -> Int {
     + Int(after_swaps(earlier, start) == a or after_swaps(earlier, start) == b)
 }
 
-proof fn each_move_is_one_hop(edges: [Edge], swaps: [Swap], start: Int) {
-  require use_edges(swaps, edges)
+proof fn each_move_is_one_hop(node_count: Size, edges: [Edge], swaps: [Swap], start: Int) {
+  require are_in_range(node_count, edges), use_edges(swaps, edges)
   claim is_within(edges, start, after_swaps(swaps, start), times_moved(swaps, start))
 
   if swaps.size > 0 {
     earlier = swaps[..swaps.size - 1]
-    each_move_is_one_hop(edges, earlier, start)
+    each_move_is_one_hop(node_count, edges, earlier, start)
     from = after_swaps(earlier, start)
     to = after_swaps(swaps, start)
     if from != to {
@@ -150,4 +150,29 @@ proof fn one_swap_in_a_round(before: [Swap], round: [Swap], start: Int) {
     earlier = round[..round.size - 1]
     one_swap_in_a_round(before, earlier, start)
   }
+}
+
+// The rounds need room for as many swaps as the lower bound.
+pub proof fn capped_rounds_cover_the_distance(
+  node_count: Size,
+  edges: [Edge],
+  tokens: [Token],
+  distances: [Int],
+  rounds: [List<Swap>],
+  cap: Int,
+) {
+  require is_well_formed(node_count, edges, tokens), are_distances(edges, tokens, distances)
+  require do_the_job(rounds, edges, tokens), cap >= 1, every round in rounds { round.size <= cap }
+  claim ((distances.sum() + 1) / 2).ceil_div(cap) <= rounds.size
+
+  swaps_cover_the_distance(node_count, edges, tokens, distances, in_order(rounds))
+  rounds_hold_at_most(rounds, cap)
+  prove (distances.sum() + 1) / 2 <= cap * rounds.size
+}
+
+proof fn rounds_hold_at_most(rounds: [List<Swap>], cap: Int) {
+  require every round in rounds { round.size <= cap }
+  claim in_order(rounds).size <= cap * rounds.size
+
+  if rounds.size > 0 { rounds_hold_at_most(rounds[..rounds.size - 1], cap) }
 }

@@ -1,13 +1,19 @@
 // Packs a sequence of swaps into rounds that can run together.
 
 import ../terms {
-  Swap, after_swaps, are_apart, are_in_range, can_run_together, in_order, is_valid_cap,
-  none_can_run_sooner, swaps_on,
+  Swap, after_swaps, are_apart, are_in_range, can_run_together, in_order, is_valid_cap, keep_to,
+  none_can_run_sooner, none_wait_needlessly, swaps_on,
 }
 
 // Groups the swaps into rounds, which keep to the cap if there is one.
 pub fn schedule(node_count: Size, swaps: [Swap], cap: Int?) -> List<List<Swap>> {
   proved require are_in_range(node_count, swaps), is_valid_cap(cap)
+  claim are_equivalent(in_order(result), swaps) and are_runnable(result) and keep_to(result, cap)
+  claim if cap is some(most) {
+    none_wait_needlessly(result, most)
+  } else {
+    none_can_run_sooner(result)
+  }
 
   uncapped = pack(node_count, swaps)
   if cap is some(most) { spread(node_count, uncapped, most) } else { uncapped }
@@ -17,6 +23,7 @@ pub fn schedule(node_count: Size, swaps: [Swap], cap: Int?) -> List<List<Swap>> 
 pub fn pack(node_count: Size, swaps: [Swap]) -> List<List<Swap>> {
   proved require are_in_range(node_count, swaps)
   claim are_rounds_of(result, swaps)
+  claim every round in result { are_in_range(node_count, round) }
 
   var rounds = List<List<Swap>>(), free_from = List<Size>.filled(node_count, 0)
   for done, swap in swaps {
@@ -40,21 +47,94 @@ pub fn pack(node_count: Size, swaps: [Swap]) -> List<List<Swap>> {
 // That needs no queue. A swap waits for one of the uncapped round before its own, and every round
 // from there on is full but the last. So it goes in that last round, or else in one after it.
 fn spread(node_count: Size, take uncapped: List<List<Swap>>, cap: Int) -> List<List<Swap>> {
-  proved require cap >= 1
+  proved require cap >= 1, every batch in uncapped { are_in_range(node_count, batch) }
+  proved require none_can_run_sooner(uncapped), are_runnable(uncapped)
+  claim are_equivalent(in_order(result), in_order(uncapped)) and are_runnable(result)
+  claim keep_to(result, cap) and none_wait_needlessly(result, cap)
 
   var rounds = List<List<Swap>>(), free_from = List<Size>.filled(node_count, 0)
-  for batch in take uncapped {
-    unfinished = max(rounds.size - 1, 0)
-    for swap in batch {
-      ready = max(free_from[swap.0], free_from[swap.1])
-      at = round_with_room(rounds, max(ready, unfinished), cap)
-      add_to_round(edit rounds, at, swap)
-      free_from[swap.0] = at + 1
-      free_from[swap.1] = at + 1
+  spec batches = uncapped
+  for done, batch in take uncapped {
+    invariant free_from.size == node_count and are_capped(rounds, free_from, cap)
+    invariant are_equivalent(in_order(rounds), in_order(batches[..done]))
+    invariant if done == 0 {
+      rounds.is_empty()
+    } else {
+      every swap in batches[done - 1] {
+        are_full(rounds, min(free_from[swap.0], free_from[swap.1]), rounds.size - 1, cap)
+      }
     }
+
+    spec before = in_order(rounds)
+    add_batch(edit rounds, edit free_from, batch, cap)
+    proof both_go_on(before, in_order(batches[..done]), batch)
+    prove in_order(batches[..done + 1]) == in_order(batches[..done]) + batch
   }
 
+  prove batches[..batches.size] == batches
   rounds
+}
+
+// Adds the swaps of one uncapped round.
+fn add_batch(edit rounds: List<List<Swap>>, edit free_from: List<Size>, batch: [Swap], cap: Int) {
+  proved require cap >= 1, are_capped(rounds, free_from, cap)
+  proved require are_in_range(free_from.size, batch), can_run_together(batch)
+  proved require every swap in batch {
+    are_full(rounds, max(free_from[swap.0], free_from[swap.1]), rounds.size - 1, cap)
+  }
+
+  claim free_from.size == old free_from.size and are_capped(rounds, free_from, cap)
+  claim are_equivalent(in_order(rounds), in_order(old rounds) + batch)
+  claim every swap in batch {
+    are_full(rounds, min(free_from[swap.0], free_from[swap.1]), rounds.size - 1, cap)
+  }
+
+  unfinished = max(rounds.size - 1, 0)
+  for done, swap in batch {
+    invariant free_from.size == old free_from.size and are_capped(rounds, free_from, cap)
+    invariant are_equivalent(in_order(rounds), in_order(old rounds) + batch[..done])
+    invariant old rounds.size <= rounds.size
+      and are_full(rounds, unfinished + 1, rounds.size - 1, cap)
+    invariant every i in 0..done {
+      unfinished < min(free_from[batch[i].0], free_from[batch[i].1])
+    }
+
+    invariant every i in done..batch.size {
+      free_from[batch[i].0] == (old free_from)[batch[i].0]
+        and free_from[batch[i].1] == (old free_from)[batch[i].1]
+    }
+
+    invariant every at in 0..old rounds.size { (old rounds)[at].size <= rounds[at].size }
+
+    ready = max(free_from[swap.0], free_from[swap.1])
+    prove ready <= unfinished + 1
+    prove are_full(rounds, ready, unfinished, cap)
+    at = round_with_room(rounds, max(ready, unfinished), cap)
+    prove are_full(rounds, ready, at, cap)
+    spec before = in_order(rounds)
+    book(edit rounds, edit free_from, at, swap, cap)
+    proof both_go_on(before, in_order(old rounds) + batch[..done], [swap])
+    prove in_order(old rounds) + batch[..done + 1] == in_order(old rounds) + batch[..done] + [swap]
+  }
+
+  prove batch[..batch.size] == batch
+}
+
+// Puts a swap in the first round that has room for it, once its nodes are free.
+fn book(edit rounds: List<List<Swap>>, edit free_from: List<Size>, at: Size, swap: Swap, cap: Int) {
+  proved require cap >= 1, are_capped(rounds, free_from, cap), are_in_range(free_from.size, [swap])
+  proved require max(free_from[swap.0], free_from[swap.1]) <= at <= rounds.size
+  proved require are_full(rounds, max(free_from[swap.0], free_from[swap.1]), at, cap)
+  proved require at == rounds.size or rounds[at].size < cap
+  claim are_capped(rounds, free_from, cap)
+  claim are_equivalent(in_order(rounds), in_order(old rounds) + [swap])
+  claim rounds.size == max(old rounds.size, at + 1)
+  claim every i in 0..old rounds.size { (old rounds)[i].size <= rounds[i].size }
+  claim free_from == (old free_from).with_item_at(swap.0, at + 1).with_item_at(swap.1, at + 1)
+
+  add_to_round(edit rounds, at, swap)
+  free_from[swap.0] = at + 1
+  free_from[swap.1] = at + 1
 }
 
 // The round `wanted` if it has room, or else the last round if that has, or else a new one.
@@ -86,9 +166,27 @@ fn add_to_round(edit rounds: List<List<Swap>>, at: Size, swap: Swap) {
 }
 
 pub spec fn are_rounds_of(rounds: [List<Swap>], swaps: [Swap]) -> Bool {
-  are_equivalent(in_order(rounds), swaps)
-    and none_can_run_sooner(rounds)
-    and every round in rounds { not round.is_empty() and can_run_together(round) }
+  are_equivalent(in_order(rounds), swaps) and none_can_run_sooner(rounds) and are_runnable(rounds)
+}
+
+spec fn are_runnable(rounds: [List<Swap>]) -> Bool {
+  every round in rounds { not round.is_empty() and can_run_together(round) }
+}
+
+// All that holds of the rounds while they're filled under a cap.
+spec fn are_capped(rounds: [List<Swap>], free_from: [Size], cap: Int) -> Bool {
+  are_free(rounds, free_from)
+    and were_busy(rounds, free_from)
+    and are_runnable(rounds)
+    and keep_to(rounds, cap)
+    and none_wait_needlessly(rounds, cap)
+}
+
+// None of the rounds `from..until` has room.
+spec fn are_full(rounds: [List<Swap>], from: Int, until: Int, cap: Int) -> Bool {
+  every at, round in rounds {
+    if from <= at < until { round.size >= cap }
+  }
 }
 
 // The two lists have the same swaps, with the same order and the same effect on every node.
@@ -132,4 +230,12 @@ proof fn swap_can_wait(front: [Swap], swap: Swap, back: [Swap]) {
   }
 
   if back.size > 0 { swap_can_wait(front, swap, back[..back.size - 1]) }
+}
+
+// Equivalent lists still are once the same swaps follow each.
+proof fn both_go_on(a: [Swap], b: [Swap], more: [Swap]) {
+  require are_equivalent(a, b)
+  claim are_equivalent(a + more, b + more)
+
+  if more.size > 0 { both_go_on(a, b, more[..more.size - 1]) }
 }
