@@ -167,7 +167,6 @@ pub proof fn capped_rounds_cover_the_distance(
 
   swaps_cover_the_distance(node_count, edges, tokens, distances, in_order(rounds))
   rounds_hold_at_most(rounds, cap)
-  prove (distances.sum() + 1) / 2 <= cap * rounds.size
 }
 
 proof fn rounds_hold_at_most(rounds: [List<Swap>], cap: Int) {

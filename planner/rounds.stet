@@ -55,8 +55,9 @@ fn spread(node_count: Size, take uncapped: List<List<Swap>>, cap: Int) -> List<L
   var rounds = List<List<Swap>>(), free_from = List<Size>.filled(node_count, 0)
   spec batches = uncapped
   for done, batch in take uncapped {
-    invariant free_from.size == node_count and are_capped(rounds, free_from, cap)
     invariant are_equivalent(in_order(rounds), in_order(batches[..done]))
+
+    // Whatever waits for a swap of the latest batch finds no room before the last round.
     invariant if done == 0 {
       rounds.is_empty()
     } else {
@@ -68,14 +69,13 @@ fn spread(node_count: Size, take uncapped: List<List<Swap>>, cap: Int) -> List<L
     spec before = in_order(rounds)
     add_batch(edit rounds, edit free_from, batch, cap)
     proof both_go_on(before, in_order(batches[..done]), batch)
-    prove in_order(batches[..done + 1]) == in_order(batches[..done]) + batch
   }
 
-  prove batches[..batches.size] == batches
   rounds
 }
 
-// Adds the swaps of one uncapped round.
+// Adds the swaps of one uncapped round. They fill the unfinished round if they're ready for it, and
+// then new rounds one by one.
 fn add_batch(edit rounds: List<List<Swap>>, edit free_from: List<Size>, batch: [Swap], cap: Int) {
   proved require cap >= 1, are_capped(rounds, free_from, cap)
   proved require are_in_range(free_from.size, batch), can_run_together(batch)
@@ -91,8 +91,6 @@ fn add_batch(edit rounds: List<List<Swap>>, edit free_from: List<Size>, batch: [
 
   unfinished = max(rounds.size - 1, 0)
   for done, swap in batch {
-    invariant free_from.size == old free_from.size and are_capped(rounds, free_from, cap)
-    invariant are_equivalent(in_order(rounds), in_order(old rounds) + batch[..done])
     invariant old rounds.size <= rounds.size
       and are_full(rounds, unfinished + 1, rounds.size - 1, cap)
     invariant every i in 0..done {
@@ -104,20 +102,17 @@ fn add_batch(edit rounds: List<List<Swap>>, edit free_from: List<Size>, batch: [
         and free_from[batch[i].1] == (old free_from)[batch[i].1]
     }
 
-    invariant every at in 0..old rounds.size { (old rounds)[at].size <= rounds[at].size }
-
     ready = max(free_from[swap.0], free_from[swap.1])
-    prove ready <= unfinished + 1
-    prove are_full(rounds, ready, unfinished, cap)
     at = round_with_room(rounds, max(ready, unfinished), cap)
+
+    // No round that the swap passes over had room for it.
     prove are_full(rounds, ready, at, cap)
+
     spec before = in_order(rounds)
     book(edit rounds, edit free_from, at, swap, cap)
     proof both_go_on(before, in_order(old rounds) + batch[..done], [swap])
     prove in_order(old rounds) + batch[..done + 1] == in_order(old rounds) + batch[..done] + [swap]
   }
-
-  prove batch[..batch.size] == batch
 }
 
 // Puts a swap in the first round that has room for it, once its nodes are free.
