@@ -93,7 +93,7 @@ There's one exception. Under a tight cap, a quick plan's extra swaps can cost mo
 | 1,000 × 1,000 grid, with short trips, cap of 2 | 1,000,000 | 1,500,000 | 1,500,000 | 500,000 | 750,000 | 750,000 | 1.44 s | 3.78 s |
 | line of 1,000, reversed, cap of 1 | 250,000 | 499,500 | 499,500 | 250,000 | 499,500 | 499,500 | 0.15 s | 0.24 s |
 
-These were timed on a slower machine than the first table. A cap costs one more pass over the swaps, which added up to about a quarter to the time, on plans of up to 18 million swaps.
+These were timed on a slower machine than those with no cap. A cap costs one more pass over the swaps, which added up to about a third to the time on the requests that plan fastest for their size, with up to 18 million swaps.
 
 ## The request
 
