@@ -138,29 +138,41 @@ The quick plan usually takes two to seven times as long. With 10,000 nodes shuff
 
 ## What's proved
 
-These hold for every request, with any cap or none, and for both plans unless they name one. They're claims about `plan` and `quick_plan` in tokenswap.stet, in words that terms.stet defines.
+These hold for every request, with any cap or none, and for both plans unless they name one. The claims are in tokenswap.stet, in words that terms.stet defines.
+
+The swaps:
 
 - Every swap uses an edge of the graph, between two different nodes.
 - Replaying the swaps puts every token on its target, and never swaps two nodes that are both empty.
-- The rounds hold those same swaps, and replaying them puts every token on its target too.
+- An ordinary plan has at most twice as many swaps as the total distance, and so at most four times the fewest possible.
+- A cap doesn't change the ordinary plan's `swaps`. It can change a quick plan's.
+
+The rounds:
+
+- The rounds hold the same swaps as `swaps`, in the same order on each node, and replaying them puts every token on its target too.
 - No node appears twice in one round, and no round is empty.
 - No round has more swaps than the cap.
-- Each node makes its swaps in the same order in `rounds` as in `swaps`. With no cap, each swap is in the earliest round that this order allows. With one, each round takes all the swaps that are ready, or as many as the cap allows. Other swaps, or another choice among the ready ones, might need fewer rounds.
-- A cap doesn't change the ordinary plan's `swaps`.
-- A well-formed request is refused as unreachable exactly when some token's target lies in a different connected piece, and the refusal names such a token. Every other well-formed request gets a plan, and no malformed one does.
-- Every refusal names a fault that the request really has, and of several it names the first: a cap below 1, then edges before tokens, each in the order given, and an unreachable target last.
-- A refusal comes before any search for a token's shortest paths, which is the costly part of planning.
-- The distances are the true ones, the lower bound is half their total rounded up, and no sequence of swaps can do the job in fewer.
-- The lower bound on rounds is the longest distance, or 0 with no tokens. With a cap, it's the larger of that, and the lower bound on swaps divided by the cap and rounded up. No rounds that keep to the cap, if there is one, can do the job in fewer.
-- An ordinary plan has at most twice as many swaps as the total distance, and so at most four times as many as the best plan.
-- A quick plan never has more rounds than the ordinary plan with the same cap, and has the same distances and lower bounds.
-- Every call ends, and none panics, unless memory runs out.
+- Each round takes all the swaps that are ready, or as many as the cap allows. A swap is ready once the earlier swaps on its two nodes have run.
+- A quick plan never has more rounds than the ordinary plan with the same cap.
 
-The quick plan's methods aren't proved to be right. Instead their swaps are checked on every call, by a proved replay and a count of their rounds, and if that failed you'd get the ordinary plan.
+The distances and lower bounds, which are the same in both plans:
+
+- The distances are the true ones. The lower bound on swaps is half their total, rounded up, and nobody can do the job in fewer swaps.
+- The lower bound on rounds is the longest distance, or 0 with no tokens. With a cap, it's the lower bound on swaps divided by the cap and rounded up, if that's larger. Nobody who keeps to the cap, if there is one, can do the job in fewer rounds.
+
+The refusals, where a request is *malformed* if it has a cap below 1, a node that the graph doesn't have, or two tokens that share a start or a target:
+
+- A malformed request is always refused. Any other is refused as unreachable exactly when some token's target lies in a different connected piece, and otherwise gets a plan.
+- Every refusal names a fault that the request really has, and of several it names the first: a cap below 1, then edges before tokens, each in the order given, and an unreachable target last.
+- A refusal comes before any search for a token's shortest paths.
+
+Every call also ends without a panic, unless memory runs out. But check that `node_count` isn't negative before you call, since that panics in your own code and gives no refusal.
+
+The quick plan's methods aren't proved to be right. Instead their swaps are checked on every call, by a proved replay and a count of their rounds, and if either check fails you get the ordinary plan.
 
 One more is a claim on `Board.arrows` in planner/board.stet: before every move of the ordinary plan, each token has an arrow to every neighbor that's nearer to its target, and to no other node.
 
-The proofs stop at what a plan holds. They don't limit time or memory, or compare the number of rounds with the fewest possible.
+The proofs don't limit time or memory, and don't say that a plan's rounds are near the fewest possible. Other swaps may need far fewer rounds. With a cap, so may another choice among the ready swaps.
 
 ## What's only tested
 
@@ -175,6 +187,6 @@ The proofs stop at what a plan holds. They don't limit time or memory, or compar
 - The wording of refusals, and the plans in the examples.
 - That every swap of an ordinary plan brings some token nearer, which of its arrows a token takes, and where a rotation begins. These affect only how short a plan is.
 
-The tests also replay plans on a plain model, compare capped rounds with a slow model's, and compare ordinary ones with the best plan for every arrangement on every graph of four nodes. A negative `node_count` doesn't fit its type, which is checked in the caller as it runs.
+The tests also replay plans on a plain model, compare capped rounds with a slow model's, and compare ordinary ones with the best plan for every arrangement on every graph of four nodes.
 
 The times and the memory above were measured by hand. The only checks on them are time limits. test/large.sh has ten minutes, a minute for each quick plan of a 100 × 100 grid, and ten seconds for each plan of the line of 1,000 with a cap of 1. tests/work.tests has 30 seconds for each of a large refusal and some requests whose trips pass a hub of 100,000 edges or more.
