@@ -1,0 +1,109 @@
+// Times quick plans on large graphs with hubs, and fails if one is slow to make or has the wrong
+// size. test/hubs.sh runs it.
+
+import tokenswap { Edge, Plan, Token }
+
+type Request { node_count: Size, edges: List<Edge>, tokens: List<Token> }
+
+type Missed { expected: Text }
+
+Missed is Shown {
+  fn text(self) -> Text { "expected {@expected}" }
+}
+
+fn timed(name: Str, request: Request, cap: Int? = none, limit: Duration = 10s) -> Plan {
+  started = Clock.monotonic()
+  plan = tokenswap.quick_plan(request.node_count, request.edges, request.tokens, cap)
+  elapsed = Clock.monotonic() - started
+
+  size = "{plan.swaps.size} swaps in {plan.rounds.size} rounds"
+  Console.print("{name}: {size}, {elapsed.float_seconds().to_fixed(2)} s")
+  if elapsed >= limit { fail Missed { expected: "under {limit} for {name}" } }
+  plan
+}
+
+fn expect_size(plan: Plan, swaps: Int, rounds: Int) {
+  if (plan.swaps.size, plan.rounds.size) != (swaps, rounds) {
+    fail Missed { expected: "{swaps} swaps in {rounds} rounds" }
+  }
+}
+
+fn expect_within(plan: Plan, rounds: Int) {
+  if plan.rounds.size > rounds { fail Missed { expected: "at most {rounds} rounds" } }
+}
+
+fn span(first: Int, end: Int) -> List<Int> { List.filled_by(end - first, at => first + at) }
+
+fn all_joined(nodes: [Int]) -> List<Edge> {
+  nodes.flat_map(a => nodes.filter(b => a < b).map(b => (a, b)))
+}
+
+fn spokes(hub: Int, nodes: [Int]) -> List<Edge> { nodes.map(node => (hub, node)) }
+
+// Each token belongs on the next one's start.
+fn turn(nodes: [Int]) -> List<Token> {
+  List.filled_by(nodes.size, at => Token { start: nodes[at], target: nodes[(at + 1) % nodes.size] })
+}
+
+// Puts a token that's home on each empty node.
+fn Request.filled(self) -> Request {
+  starts = Set.of(@tokens.map(token => token.start))
+  empty = span(0, @node_count).filter(node => not starts.has(node))
+  Request { ..self, tokens: @tokens + empty.map(node => Token { start: node, target: node }) }
+}
+
+fn Request.renamed(self, names: [Int]) -> Request {
+  Request {
+    node_count: @node_count,
+    edges: @edges.map(((a, b)) => (names[a], names[b])),
+    tokens: @tokens.map(token => Token { start: names[token.start], target: names[token.target] }),
+  }
+}
+
+// Some machines are all joined, and the first serves the rest of 10,000 nodes.
+fn cluster(machines: Int, take tokens: List<Token>) -> Request {
+  edges = all_joined(span(0, machines)) + spokes(0, span(machines, 10_000))
+  Request { node_count: 10_000, edges, tokens }
+}
+
+fn two_tokens_on_a_cluster() {
+  trade = cluster(1000, turn([1, 1000]))
+  names = span(0, 10_000).map(node => (371 * node + 5000) % 10_000)
+  expect_size(timed("two tokens on a cluster of 1,000", trade), 3, 3)
+  expect_size(timed("the same, with a cap of 1", trade, cap: 1), 3, 3)
+  expect_size(timed("the same, renumbered", trade.renamed(names)), 3, 3)
+  expect_size(timed("two on a full cluster of 500", cluster(500, turn([1, 1000])).filled()), 3, 3)
+}
+
+fn two_tokens_on_a_star() {
+  edges = spokes(0, span(1, 40_000)) + [(1, 2)]
+  early = Request { node_count: 40_000, edges, tokens: turn([3, 4]) }
+  late = Request { ..early, tokens: turn([39_998, 39_999]) }
+  expect_size(timed("two tokens on a star of 40,000 with one more edge", early), 3, 3)
+  expect_size(timed("the same, on its last two nodes", late), 3, 3)
+}
+
+fn tokens_on_two_hubs() {
+  shared = span(2, 100_000)
+  edges = spokes(0, shared) + spokes(1, shared)
+  trade = Request { node_count: 100_000, edges, tokens: turn([0, 1]) }
+  expect_size(timed("tokens on two hubs that share 99,998 nodes", trade), 4, 2)
+  expect_size(timed("the same, with a cap of 2", trade, cap: 2), 4, 2)
+  expect_size(timed("the same, with a cap of 1", trade, cap: 1), 3, 3)
+}
+
+fn many_tokens_on_a_cluster() {
+  expect_within(timed("a turn of a cluster of 500", cluster(500, turn(span(1, 500)))), 20)
+
+  shuffle =
+    cluster(500, span(0, 10_000).map(start => Token { start, target: 371 * start % 10_000 }))
+  ordinary = tokenswap.plan(10_000, shuffle.edges, shuffle.tokens)
+  expect_within(timed("a shuffle of it and its clients", shuffle, limit: 20s), ordinary.rounds.size)
+}
+
+fn main() {
+  two_tokens_on_a_cluster()
+  two_tokens_on_a_star()
+  tokens_on_two_hubs()
+  many_tokens_on_a_cluster()
+}
