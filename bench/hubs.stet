@@ -1,6 +1,7 @@
 // Times quick plans on large graphs with hubs, and fails if one is slow to make or has the wrong
 // size. test/hubs.sh runs it.
 
+import random
 import tokenswap { Edge, Plan, Token }
 
 type Request { node_count: Size, edges: List<Edge>, tokens: List<Token> }
@@ -46,7 +47,7 @@ fn turn(nodes: [Int]) -> List<Token> {
 }
 
 // Puts a token that's home on each empty node.
-fn Request.filled(self) -> Request {
+fn Request.filled(take self) -> Request {
   starts = Set.of(@tokens.map(token => token.start))
   empty = span(0, @node_count).filter(node => not starts.has(node))
   Request { ..self, tokens: @tokens + empty.map(node => Token { start: node, target: node }) }
@@ -101,9 +102,77 @@ fn many_tokens_on_a_cluster() {
   expect_within(timed("a shuffle of it and its clients", shuffle, limit: 20s), ordinary.rounds.size)
 }
 
+type Shape = line | ring | star | cluster | mesh
+
+fn joined(shape: Shape, nodes: [Int], edit rng: random.Rng) -> List<Edge> {
+  line = List.filled_by(nodes.size - 1, at => (nodes[at], nodes[at + 1]))
+  match shape {
+    :line => line
+    :ring => line + [(nodes[nodes.size - 1], nodes[0])]
+    :star => spokes(nodes[0], nodes[1..])
+    :cluster => all_joined(nodes)
+    :mesh => line + nodes.map(node => (node, nodes[rng.below(nodes.size)]))
+  }
+}
+
+// A few hubs in a core of any shape, with racks of any shape hanging on them. A rack is joined to
+// one hub or to several, by one of its nodes or by all.
+fn any_network(node_count: Size, edit rng: random.Rng) -> List<Edge> {
+  hub_count = [1, 1, 2, 3, 8][rng.below(5)]
+  core = span(0, hub_count + [0, 20, 500][rng.below(3)])
+  var edges = joined(Shape.all[rng.below(5)], core, edit rng), first = core.size
+
+  shape = Shape.all[rng.below(5)]
+  largest = [1, 1, 3, 12, if shape == :cluster { 24 } else { node_count }][rng.below(5)]
+  (uplinks, gates) = (1 + rng.below(min(hub_count, 3)), [1, largest][rng.below(2)])
+  while first < node_count {
+    rack = span(first, min(first + 1 + rng.below(largest), node_count))
+    edges.extend(joined(shape, rack, edit rng))
+    for _ in 0..uplinks {
+      edges.extend(spokes(rng.below(hub_count), rack.first_items(gates)))
+    }
+
+    first += rack.size
+  }
+
+  edges
+}
+
+// Up to twenty tokens move, and perhaps a hub's among them. The other nodes are empty or in order.
+fn any_request(node_count: Size, edit rng: random.Rng) -> Request {
+  var movers = span(1, node_count)
+  rng.shuffle(edit movers)
+  movers.truncate(2 + rng.below(19))
+  if rng.chance(0.5) { movers[0] = 0 }
+
+  var request = Request {
+    node_count,
+    edges: any_network(node_count, edit rng),
+    tokens: turn(movers),
+  }
+
+  if rng.chance(0.3) { request = request.filled() }
+
+  var names = span(0, node_count)
+  if rng.chance(0.5) { names.reverse() }
+  if rng.chance(0.4) { rng.shuffle(edit names) }
+  request.renamed(names)
+}
+
+// Wherever the hubs are and however the nodes are numbered, a few tokens only take seconds.
+fn few_tokens_on_any_network() {
+  for seed in 0..60 {
+    var rng = random.new(u64(seed))
+    request = any_request(50_000, edit rng)
+    cap: Int? = if rng.chance(0.3) { 1 + rng.below(4) } else { none }
+    _ = timed("a few tokens on network {seed}", request, cap)
+  }
+}
+
 fn main() {
   two_tokens_on_a_cluster()
   two_tokens_on_a_star()
   tokens_on_two_hubs()
   many_tokens_on_a_cluster()
+  few_tokens_on_any_network()
 }
