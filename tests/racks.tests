@@ -4,7 +4,8 @@ import random
 import tokenswap { Edge, Token }
 import ./quick { checked_plan }
 import ./requests {
-  clique, cluttered, grid, line, rectangle, renamed, reversal, ring, shuffled_nodes, tokens_to,
+  clique, cluttered, grid, line, rectangle, renamed, reversal, ring, shuffled_nodes, span,
+  tokens_to,
 }
 
 fn broken_grid() -> List<Edge> { grid(30).filter(((a, b)) => b != a + 1 or a % 23 != 0) }
@@ -62,4 +63,27 @@ test "plans stay quick on a comb, and on a broken grid that's half empty" {
   comb = rectangle(4, 60).filter(((a, b)) => b != a + 1 or a < 60)
   expect_about(141, 240, comb, shuffle(240))
   expect_about(57, 900, broken_grid(), shuffle(900).filter(token => token.target % 2 == 0))
+}
+
+fn clients(hub: Int, first: Int, end: Int) -> List<Edge> {
+  span(first, end).map(node => (hub, node))
+}
+
+test "plans stay quick on a cluster and on a grid, beside a hub with many clients" {
+  // The hub keeps its token, and two of its clients trade with the cluster.
+  var targets = [0] + span(2, 60) + [1] + span(60, 600)
+  targets.swap(10, 100)
+  targets.swap(20, 200)
+  expect_about(9, 600, clique(60) + clients(0, 60, 600), tokens_to(targets))
+
+  expect_about(40, 600, grid(12) + clients(78, 144, 600), shuffle(144))
+  expect_about(544, 600, grid(16) + clients(0, 256, 600), shuffle(600))
+}
+
+test "plans stay quick on many small racks that share two hubs" {
+  // Fifty lines of twelve, whose ends are joined to both 600 and 601.
+  ends = span(0, 50).flat_map(rack => [(12 * rack, 600), (12 * rack, 601)])
+  racks = line(600).filter(((_, b)) => b % 12 > 0) + ends
+  expect_about(307, 602, racks, shuffle(600))
+  expect_about(14, 602, racks, tokens_to(span(0, 600).map(node => node / 12 * 12 + 11 - node % 12)))
 }
