@@ -59,7 +59,7 @@ pub fn Route.hops(self) -> Size { @layers.size }
 
 pub fn Route.is_home(self) -> Bool { @layers.is_empty() }
 
-// The neighbors that are one hop nearer to the target.
+// The neighbors that are one hop nearer to the target, in order.
 pub fn Route.arrows(self) -> [Node] {
   if @is_home() { [] } else { @layers[@layers.size - 1] }
 }

@@ -102,7 +102,11 @@ fn useful_move(travelers: [Traveler?], from: Node, to: Node) -> Move? {
 fn Traveler.hops(self) -> Int { @route.hops() + @way_back.size }
 
 fn Traveler.has_arrow(self, to: Node) -> Bool {
-  if @way_back.last() is some(back) { back == to } else { @route.arrows().has(to) }
+  if @way_back.last() is some(back) { return back == to }
+
+  // A token on a hub can have an arrow to each of its neighbors, and is asked about them all.
+  arrows = @route.arrows()
+  arrows.get(arrows.partition_point(next => next < to)) == to
 }
 
 fn Traveler.step(edit self, graph: Graph, edit search: Search, from: Node, to: Node) {

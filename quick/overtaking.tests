@@ -19,3 +19,13 @@ test "a token overtakes one that has less far to go, whether that one is near ho
 test "tokens that wait for each other in a loop are left there" {
   expect advanced([(0, 1), (1, 2), (2, 3), (3, 0)], [1, 2, 3, 0]).swaps.is_empty()
 }
+
+test "tokens on two hubs trade places, without reading all their arrows for each neighbor" {
+  size = 200_000
+  var targets = List<Node?>.filled(size, none)
+  targets[0] = 1
+  targets[1] = 0
+
+  draft = advanced(List.filled_by(2 * (size - 2), at => (at % 2, 2 + at / 2)), targets)
+  expect draft.swaps.size == 4 and draft.rounds == 2 and draft.is_done()
+}
