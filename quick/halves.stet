@@ -5,26 +5,31 @@ import ./sweep
 
 pub type Side = left | right
 
+// `order` has the nodes as they were taken.
+pub type Cut { pub readonly sides: List<Side>, pub readonly order: List<Node> }
+  claim every node in @order { node < @sides.size }
+
 // The halves grow from two nodes that are far apart, and take a node each in turn.
-pub fn sides(graph: Graph) -> List<Side> {
+pub fn Cut.new(graph: Graph) -> Cut {
   proved require graph.node_count() > 0
-  claim result.size == graph.node_count()
+  claim result.sides.size == graph.node_count()
 
   left = farthest_from(graph, 0)
   var frontiers = [Deque<Node>(), Deque<Node>()]
   frontiers[Int(Side.left)].push_back(left)
   frontiers[Int(Side.right)].push_back(farthest_from(graph, left))
 
-  var found = List.filled(graph.node_count(), Side.left)
+  var sides = List.filled(graph.node_count(), Side.left), order = List<Node>()
   var is_taken = List.filled(graph.node_count(), false)
   for _ in 0..graph.node_count() {
     for side in Side.all {
       node = grow(graph, edit is_taken, edit frontiers[Int(side)]) else continue
-      found[node] = side
+      sides[node] = side
+      order.push(node)
     }
   }
 
-  found
+  Cut { sides, order }
 }
 
 fn farthest_from(graph: Graph, node: Node) -> Node {

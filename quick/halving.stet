@@ -4,10 +4,15 @@
 
 import ../planner/graph { Graph, Node }
 import ./draft { Draft }
-import ./halves { Side }
+import ./halves { Cut, Side }
+import ./pockets { Pockets }
 import ./region { Region }
 import ./sweep
 import ./traffic { Count, Traffic }
+
+// Pockets are only taken off together after this many passes. An uneven cut is often just bad luck,
+// and an even one that follows it lets several hubs work at once.
+const patience = 8
 
 // Leaves the draft unfinished if it comes to need more than `max_swaps`.
 pub fn sort(graph: Graph, edit draft: Draft, max_swaps: i128) {
@@ -16,7 +21,7 @@ pub fn sort(graph: Graph, edit draft: Draft, max_swaps: i128) {
 
   // The parts get smaller on each pass.
   var parts: List<List<Node>> = [List<Node>.filled_by(graph.node_count(), node => node)]
-  for _ in 0..graph.node_count() {
+  for pass in 0..graph.node_count() {
     invariant are_parts(parts, graph.node_count())
 
     for nodes in replace(edit parts, []) {
@@ -24,9 +29,15 @@ pub fn sort(graph: Graph, edit draft: Draft, max_swaps: i128) {
       if nodes.all(node => draft.is_settled(node)) { continue }
 
       region = Region(graph, draft.targets, nodes)
-      sides = halves.sides(region.graph)
-      cross(region, sides, nodes, edit draft, max_swaps)
-      for side in Side.all { parts.push(nodes_on(side, sides, nodes)) }
+      cut = Cut(region.graph)
+      if pass >= patience and Pockets.find(region, cut) is some(found) {
+        found.fill(region, nodes, edit draft, max_swaps)
+        for pocket in found.all { parts.push(nodes_at(pocket.nodes, nodes)) }
+        parts.push(nodes_at(found.rest, nodes))
+      } else {
+        cross(region, cut.sides, nodes, edit draft, max_swaps)
+        for side in Side.all { parts.push(nodes_on(side, cut.sides, nodes)) }
+      }
     }
   }
 }
@@ -47,6 +58,13 @@ fn nodes_on(side: Side, sides: [Side], nodes: [Node]) -> List<Node> {
   }
 
   found
+}
+
+fn nodes_at(positions: [Node], nodes: [Node]) -> List<Node> {
+  proved require every at in positions { at < nodes.size }
+  claim every node in result { nodes.has(node) }
+
+  positions.sorted().map(at => nodes[at])
 }
 
 // Sends each of the region's tokens to its side. The draft knows the region's node i as `nodes[i]`.

@@ -7,12 +7,32 @@ import ./check
 type NodeCount = Int where 1 <= it <= 40
 
 test "halving and overtaking each finish any connected graph" (node_count: NodeCount, seed: u64) {
-  var rng = random.new(seed), nodes = List<Node>.filled_by(node_count, node => node)
+  var rng = random.new(seed)
   var edges: List<Edge> = List.filled_by(node_count - 1, node => (node + 1, rng.below(node + 1)))
   for _ in 0..rng.below(1 << rng.below(9)) {
     edges.push((rng.below(node_count), rng.below(node_count)))
   }
 
+  expect_finished(node_count, edges, edit rng)
+}
+
+test "they also finish graphs where most nodes hang on a few hubs" (seed: u64) {
+  var rng = random.new(seed), edges = List<Edge>()
+  (node_count, hub_count) = (20 + rng.below(130), 1 + rng.below(3))
+  (chained, doubled) = (rng.float(), rng.float())
+  for node in 1..node_count {
+    edges.push((node, if rng.chance(chained) { node - 1 } else { rng.below(min(node, hub_count)) }))
+    if rng.chance(doubled) { edges.push((node, rng.below(hub_count))) }
+  }
+
+  var names = List.filled_by(node_count, node => Int(node))
+  rng.shuffle(edit names)
+  expect_finished(node_count, edges.map(((a, b)) => (names[a], names[b])), edit rng)
+}
+
+// Tries both methods on a shuffle, which may leave some nodes empty.
+fn expect_finished(node_count: Size, edges: [Edge], edit rng: random.Rng) {
+  var nodes = List<Node>.filled_by(node_count, node => node)
   rng.shuffle(edit nodes)
   share = [0.2, 0.8, 1.0][rng.below(3)]
   tokens = List
@@ -32,4 +52,12 @@ test "halving gives up at its limit on swaps" {
   square = Region(Graph(4, [(0, 1), (1, 2), (2, 3), (3, 0)]), [1, 2, 3, 0], [0, 1, 2, 3])
   draft = attempt(:halve, square, 100, 2)
   expect draft.swaps.size == 2 and not draft.is_done()
+}
+
+test "halving keeps to that limit while it fills pockets" {
+  spokes: List<Edge> = List.filled_by(99, leaf => (0, leaf + 1))
+  targets = List<Node?>.filled_by(100, node => (node + 1) % 100)
+  star = Region(Graph(100, spokes), targets, List<Node>.filled_by(100, node => node))
+  draft = attempt(:halve, star, 1000, 50)
+  expect draft.swaps.size == 50 and not draft.is_done()
 }

@@ -1,0 +1,160 @@
+// Beside a hub, one half of a cut is often hemmed in after a few nodes, so the cut only takes off a
+// leaf or a small rack. Cutting again for each such pocket would take quadratic time, so this takes
+// them all off at once. Their tokens have to pass the hub one by one anyway.
+
+import ../planner/graph { Graph, Node }
+import ../planner/pieces
+import ./contents { Contents }
+import ./draft { Draft }
+import ./halves { Cut, Side }
+import ./region { Region }
+import ./tree { Tree }
+
+// A pocket is small enough for the region to hold this many, and it takes as many to be worth
+// giving up the cut, whose tokens can share out the ways across.
+const many = 8
+
+// A connected group of nodes, and a node outside it by which it hangs on the rest.
+pub type Pocket { pub readonly nodes: List<Node>, gate: Node }
+
+pub type Pockets {
+  pub readonly all: List<Pocket>,
+  pub readonly rest: List<Node>,  // The nodes that are in no pocket, which stay connected.
+  pocket_of: List<Size?>,
+  tree: Tree,
+}
+  claim @pocket_of.size == @tree.parents.size and every node in @rest { node < @pocket_of.size }
+  claim are_among(@all, @pocket_of.size) and are_below(@pocket_of, @all.size)
+
+spec fn are_among(pockets: [Pocket], node_count: Int) -> Bool {
+  every pocket in pockets {
+    pocket.gate < node_count and every node in pocket.nodes { node < node_count }
+  }
+}
+
+spec fn are_below(ids: [Size?], count: Int) -> Bool {
+  every slot in ids {
+    if slot is some(id) { id < count }
+  }
+}
+
+// Finds the pockets, if the cut's smaller half is one of many.
+pub fn Pockets.find(region: Region, cut: Cut) -> Pockets? {
+  proved require cut.sides.size == region.targets.size
+  claim if result is some(found) { found.pocket_of.size == region.targets.size }
+
+  stem = try stem_of(region.graph, cut)
+  tree = Tree(region.graph, stem)
+  var all = List<Pocket>(), rest = copy stem
+  var pocket_of = List<Size?>.filled(region.targets.size, none)
+  for _, nodes in take pieces_among(region, tree.order[stem.size..]) {
+    if nodes.first() is some(first) and is_small(nodes.size, region.graph) {
+      for node in nodes { pocket_of[node] = all.size }
+      all.push(Pocket { nodes, gate: tree.parents[first] })
+    } else {
+      rest.extend(nodes)
+    }
+  }
+
+  if all.size < many { none } else { Pockets { all, rest, pocket_of, tree } }
+}
+
+fn is_small(size: Size, graph: Graph) -> Bool { size * many <= graph.node_count() }
+
+// If one half is small, the nodes that the other took until it had hemmed that one in.
+fn stem_of(graph: Graph, cut: Cut) -> List<Node>? {
+  proved require cut.sides.size == graph.node_count()
+  claim if result is some(stem) {
+    every node in stem { node < graph.node_count() }
+  }
+
+  small = try Side.all.first_where(side => is_small(cut.sides.count(other => other == side), graph))
+  taken = cut.order.filter(node => cut.sides[node] != small)
+  last =
+    try taken.find_last_where(node => graph.neighbors[node].any(next => cut.sides[next] == small))
+  copy taken[..=last]
+}
+
+// The connected pieces that these nodes make by themselves.
+fn pieces_among(region: Region, nodes: [Node]) -> Map<Int, List<Node>> {
+  proved require every node in nodes { node < region.targets.size }
+  claim every _, piece in result {
+    every node in piece { node < region.targets.size }
+  }
+
+  var by_label = Map<Int, List<Node>>()
+  for at, label in pieces.label_pieces(Region(region.graph, region.targets, nodes).graph) {
+    by_label.get_or_insert(label, []).push(nodes[at])
+  }
+
+  by_label
+}
+
+// Sends each pocket its own tokens. The draft knows the region's node i as `nodes[i]`.
+pub fn Pockets.fill(self, region: Region, nodes: [Node], edit draft: Draft, max_swaps: i128) {
+  proved require @pocket_of.size == region.targets.size, nodes.size == region.targets.size
+  proved require every node in nodes { node < draft.targets.size }
+  claim draft.targets.size == old draft.targets.size
+
+  // A token that a pocket gives up is left on its gate, so that token's pocket goes next, which
+  // saves the hub a swap. Those chains are longest if they begin with the tokens outside.
+  var contents = Contents(region.targets), is_filled = List.filled(@all.size, false)
+  heads = @rest.filter_map(node => @pocket_of[contents.homes[node]])
+  for first in heads + List<Size>.filled_by(@all.size, id => id) {
+    var id: Size = first
+    while not is_filled[id] {
+      decreases is_filled.count_of(false)
+
+      is_filled[id] = true
+      for (source, sink) in @trips(id, contents) {
+        if draft.is_late() or draft.swaps.size >= max_swaps { return }
+        @send(id, @tree.path(source, sink), edit contents, nodes, edit draft)
+      }
+
+      id = @pocket_of[contents.homes[@all[id].gate]] else break
+    }
+  }
+}
+
+// Pairs the nodes outside a pocket that hold its tokens with those inside that don't, nearest
+// first.
+fn Pockets.trips(self, id: Size, contents: Contents) -> List<(Node, Node)> {
+  proved require id < @all.size, contents.homes.size == @pocket_of.size
+  claim every trip in result { trip.0 < @pocket_of.size and trip.1 < @pocket_of.size }
+
+  holders = @all[id].nodes.map(node => contents.holders[node])
+  sources = holders.filter(node => @pocket_of[node] != id).sorted_by(node => @tree.ranks[node])
+  sinks = @all[id].nodes.filter(node => @pocket_of[contents.homes[node]] != id)
+
+  // There are as many of one as of the other.
+  var trips = List<(Node, Node)>()
+  for at, source in sources { trips.push((source, sinks.get(at) else break)) }
+  trips
+}
+
+// Moves each of a pocket's tokens on the path up to where the next one was, and the last to its
+// end.
+fn Pockets.send(
+  self,
+  id: Size,
+  path: [Node],
+  edit contents: Contents,
+  nodes: [Node],
+  edit draft: Draft,
+) {
+  proved require contents.homes.size == @pocket_of.size, nodes.size == @pocket_of.size
+  proved require every node in path { node < nodes.size }
+  proved require every node in nodes { node < draft.targets.size }
+  claim draft.targets.size == old draft.targets.size and contents.homes.size == nodes.size
+
+  var gap = path.size - 1
+  for from in reverse 0..path.size - 1 {
+    if @pocket_of[contents.homes[path[from]]] != id { continue }
+    for at in from..gap {
+      contents.swap(path[at], path[at + 1])
+      draft.swap(nodes[path[at]], nodes[path[at + 1]])
+    }
+
+    gap = from
+  }
+}
