@@ -70,9 +70,11 @@ fn stem_of(graph: Graph, cut: Cut) -> List<Node>? {
 
   small = try Side.all.first_where(side => is_small(cut.sides.count(other => other == side), graph))
   taken = cut.order.filter(node => cut.sides[node] != small)
-  last =
-    try taken.find_last_where(node => graph.neighbors[node].any(next => cut.sides[next] == small))
-  copy taken[..=last]
+  is_hem = taken.map(node => graph.neighbors[node].any(next => cut.sides[next] == small))
+  last = try is_hem.find_last_where(hems => hems)
+
+  // If one node did that alone, those before it would only break up a pocket.
+  if is_hem.count(hems => hems) == 1 { [taken[last]] } else { copy taken[..=last] }
 }
 
 // The connected pieces that these nodes make by themselves.

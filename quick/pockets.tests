@@ -10,10 +10,10 @@ fn pockets_of(region: Region) -> Pockets? { Pockets.find(region, Cut(region.grap
 
 test "many small pieces come off a hub together, and a large one stays with it" {
   expect pockets_of(star(List<Node?>.filled(13, none))) is some(found)
-    and found.all.flat_map(pocket => pocket.nodes) == [4, 5, 6, 7, 8, 9, 10, 11]
-    and found.rest == [12, 0, 1, 2, 3]
+    and found.all.flat_map(pocket => pocket.nodes) == [4, 5, 6, 7, 8, 9, 10, 11, 12]
+    and found.rest == [0, 1, 2, 3]
 
-  expect pockets_of(star(List<Node?>.filled(12, none))) is none
+  expect pockets_of(star(List<Node?>.filled(11, none))) is none
 }
 
 test "a cycle of tokens through the pockets costs the hub one swap for each, whichever way it runs" {
