@@ -1,7 +1,8 @@
 // How many rounds it takes to turn a full ring.
 
-import tokenswap { Edge, Token }
-import ./requests { renamed, ring, span, tokens_to }
+import random
+import tokenswap { Edge, Plan, Token }
+import ./requests { cluttered, renamed, ring, span, tokens_to }
 
 fn turn(node_count: Size, steps: Int) -> List<Token> {
   tokens_to(span(0, node_count).map(node => (node + steps) % node_count))
@@ -30,4 +31,45 @@ test "half a turn is quick when two nodes trade names" {
   names.swap(750, 751)
   (edges, tokens) = renamed(ring(1000), turn(1000, 500), names)
   expect_quick_half_turn(1000, edges, tokens.sorted_by(token => token.start))
+}
+
+// The numbers below `count`, anywhere from in order to shuffled. People's lists are mostly in
+// order, which a shuffle alone would never be.
+fn any_order(count: Size, edit rng: random.Rng) -> List<Int> {
+  first = if rng.chance(0.5) { rng.below(count) } else { 0 }
+  var order = span(first, count) + span(0, first)
+  if rng.chance(0.3) { order.reverse() }
+  for _ in 0..rng.below(3) {
+    at = rng.below(count)
+    order.swap(at, if rng.chance(0.5) { (at + 1) % count } else { rng.below(count) })
+  }
+
+  if rng.chance(0.2) { rng.shuffle(edit order) }
+  order
+}
+
+// The ordinary plan for a turn, with the nodes, the edges and the tokens each in any order.
+fn plan_in_any_order(node_count: Size, steps: Int, edit rng: random.Rng) -> Plan {
+  names = any_order(node_count, edit rng)
+  var (edges, tokens) = renamed(ring(node_count), turn(node_count, steps), names)
+  edges = any_order(node_count, edit rng).map(at => edges[at])
+  if rng.chance(0.3) { edges = cluttered(edges, edit rng) }
+  if rng.chance(0.5) { tokens.sort_by(token => token.start) }
+  tokenswap.plan(node_count, edges, any_order(node_count, edit rng).map(at => tokens[at]))
+}
+
+type RingSize = Int where 3 <= it <= 80
+
+test "every turn keeps to its limit, whether the request is in order, nearly so or shuffled" (
+  node_count: RingSize,
+  seed: u64,
+) {
+  var rng = random.new(seed)
+  for steps in 0..node_count {
+    (rounds_per_node, tries) = if 2 * steps == node_count { (4, 20) } else { (2, 1) }
+    for _ in 0..tries {
+      expect plan_in_any_order(node_count, steps, edit rng).rounds.size
+        < rounds_per_node * node_count
+    }
+  }
 }
