@@ -18,6 +18,8 @@ pub fn solve(edit board: Board) {
   claim board.placement.swaps.size - (old board).placement.swaps.size <= debt((old board).routes)
   claim terminates
 
+  pair_off(edit board)
+
   var trail = Trail(board.graph.node_count())
   while not board.travelers.is_empty() {
     invariant trail.positions.size == board.graph.node_count()
@@ -26,6 +28,43 @@ pub fn solve(edit board: Board) {
 
     give_turns(edit board, edit trail)
   }
+}
+
+// In half a turn of a ring, every token may go either way. Unless just half go each way, some get
+// home early, and the others have to nudge past them one at a time. So such tokens first trade
+// places in pairs, in order round the ring, which leaves none without a partner.
+fn pair_off(edit board: Board) {
+  claim identical(board, old board) or board.has_gained_on(old board)
+
+  for first in 0..board.graph.node_count() {
+    invariant identical(board, old board) or board.has_gained_on(old board)
+
+    var node: Node = first
+    while partner_of(board, node) is some(partner) {
+      invariant identical(board, old board) or board.has_gained_on(old board)
+      decreases debt(board.routes)
+
+      beyond = board.arrows(partner).filter(next => next != node)
+      board.rotate([node, partner])
+      node = beyond.first() else break
+    }
+  }
+}
+
+fn partner_of(board: Board, node: Node) -> Node? {
+  proved require node < board.graph.node_count()
+  claim if result is some(partner) {
+    board.arrows(node).has(partner) and board.arrows(partner).has(node)
+  }
+
+  if not may_go_either_way(board, node) { return none }
+  board.arrows(node).first_where(next => may_go_either_way(board, next))
+}
+
+// Whether the node has just two neighbors, and its token has an arrow to both.
+fn may_go_either_way(board: Board, node: Node) -> Bool {
+  arrows = board.arrows(node)
+  arrows.size == 2 and board.graph.neighbors[node].all(next => arrows.has(next))
 }
 
 fn give_turns(edit board: Board, edit trail: Trail) {

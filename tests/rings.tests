@@ -73,3 +73,10 @@ test "every turn keeps to its limit, whether the request is in order, nearly so 
     }
   }
 }
+
+test "half a turn takes the fewest swaps and rounds possible" (node_count: RingSize, seed: u64) {
+  var rng = random.new(seed)
+  half = (node_count + 1) / 2
+  plan = plan_in_any_order(2 * half, half, edit rng)
+  expect plan.swaps.size == half * half and plan.rounds.size == half
+}

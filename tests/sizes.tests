@@ -89,8 +89,7 @@ test "any turn of any ring takes a few rounds a node, however it's numbered and 
   if not is_in_order { rng.shuffle(edit tokens) }
 
   // The first rotation takes under one round a node, and each later one adds two rounds. A half
-  // turn takes longer, as its tokens have arrows both ways and pass each other, and its limit is
-  // measured.
+  // turn has a limit of its own, as its tokens have arrows both ways and pass each other.
   rounds_per_node = if 2 * turn == node_count { 4 } else { 2 }
   expect tokenswap.plan(node_count, edges, tokens).rounds.size < rounds_per_node * node_count
 }
