@@ -37,8 +37,6 @@ fn pair_off(edit board: Board) {
   claim identical(board, old board) or board.has_gained_on(old board)
 
   for first in 0..board.graph.node_count() {
-    invariant identical(board, old board) or board.has_gained_on(old board)
-
     var node: Node = first
     while partner_of(board, node) is some(partner) {
       invariant identical(board, old board) or board.has_gained_on(old board)
