@@ -34,7 +34,7 @@ demo/main.stet sorts a rack of crates, and draws it after each round. Build it w
 There are two calls, which take the same request and give the same kind of answer.
 
 - `plan` makes the **ordinary plan**. Choose it if swaps run one at a time, or each has a cost. It never has more than four times the fewest swaps, but its rounds can be far from the fewest.
-- `quick_plan` makes the **quick plan**. Choose it if the swaps of a round really run together. It never has more rounds than the ordinary plan, and with no cap, a connected piece only gets more swaps if it finishes sooner. It takes longer to make.
+- `quick_plan` makes the **quick plan**. Choose it if the swaps of a round really run together. It never has more rounds than the ordinary plan, and with no cap, a connected piece only gets more swaps if it finishes sooner. It takes longer to make. **It may make many more swaps to save few rounds:** on a shuffled line of 899 with a hub joined to every node, it has made 75 times the swaps to save 3 rounds of 899. If that matters, make both plans and compare them.
 
 With no cap, a quick plan keeps to these limits, for any tokens. It finds the shapes by itself, however they're numbered, and separate pieces work at the same time.
 
@@ -120,21 +120,41 @@ Otherwise the call fails with a `Refusal`, whose numbers are positions in your l
 
 ## How it works
 
-Each token that isn't home has an arrow to every neighbor that's nearer to its target. The ordinary plan follows arrows until they loop or stop. It rotates a loop, which brings each token on it one step nearer, beginning at a node that's free early so that rotations can overlap. Where they stop, the last token steps forward, and nudges aside the token that's home there, if there is one. Each swap then goes in the first round after the earlier swaps on its two nodes. With a cap, the swaps are then taken in the order of those rounds, and each goes in the first such round that has room.
+Each token that isn't home has an arrow to every neighbor that's nearer to its target. The ordinary plan follows arrows until they loop or stop. It rotates a loop, which brings each token on it one step nearer, beginning at a node that's free early so that rotations can overlap. Where they stop, the last token steps forward, and nudges aside the token that's home there, if there is one. Before all that, neighbors that could both go either way round a ring trade places in pairs, so that in a half turn, half the tokens go each way. Each swap then goes in the first round after the earlier swaps on its two nodes. With a cap, the swaps are then taken in the order of those rounds, and each goes in the first such round that has room.
 
 That keeps the swaps few, but a token can only overtake one that's already home, and a loop's swaps run one after another.
 
 The quick plan starts from the ordinary one. On each connected piece it tries those of these methods that suit the shape, and keeps whichever finishes first. They're in quick/.
 
 - A line or a ring gets an odd-even sort. A whole grid gets three, along its rows, its columns and its rows again. Nodes that are all joined get two reflections of each cycle of tokens.
-- *Halving* cuts the piece in two, sends each token to its target's half by paths that share out the load, and does the same in each half.
+- *Halving* cuts the piece in two, sends each token to its target's half by paths that share out the load, and does the same in each half. Beside a hub, where a cut would only take off one leaf or small rack at a time, it takes them all off at once.
 - *Overtaking* moves all the tokens along their arrows at once, and lets one push aside another that has less far to go. Halving finishes whatever that leaves.
 
 ## What planning costs
 
 In the ordinary plan, each token can cost a search of the nodes that are nearer to its target than it is, with all their edges, and memory for those on its shortest paths. So **time can grow as tokens times edges**, even if trips are short. Shuffles took 11 s on two joined stars of 40,000 each, 41 s on a binary tree of 100,000, and 74 s and 4 GB on a 250 × 250 grid.
 
-The quick plan usually takes two to seven times as long. With 10,000 nodes shuffled, grids, bushy trees and graphs with hubs took under 10 s and 200 MB. Lines, rings and ladders of that size need tens of millions of swaps, and took up to 36 s and 3 GB. It took 100 s on those two stars, 80 s on that tree, and 4 minutes and 5 GB on that grid. **Hubs cost the most**, since each swap at a hub reads all its edges: a line of 100,000 with a hub joined to every node took 8 minutes and 1 GB and gained nothing, where the ordinary plan took 0.1 s.
+The quick plan usually takes two to seven times as long. It took 80 s on that tree, and 4 minutes and 5 GB on that grid. With 10,000 nodes:
+
+- Shuffled grids and bushy trees took under 10 s and 200 MB.
+- Shuffled lines, rings and ladders need tens of millions of swaps, and took up to 36 s and 3 GB.
+- A reversed line needs 50 million swaps, and took about 10 s. The ordinary plan took 5 GB, or 6 GB with a cap, and the quick plan took 7 GB.
+- A shuffle of 100 layers of 100 nodes, each joined to every node of the next layer, took 31 s for the ordinary plan and 133 s for the quick plan.
+
+**Beside a hub, a few tokens take seconds, but a large shuffle can take minutes,** since the quick plan may read all the hub's edges for each token that passes it. These quick plans were timed on a machine that's up to twice as slow as the one above.
+
+| Graph | Tokens | Time |
+|-|-|-:|
+| 1,000 nodes that are all joined, one of which serves 9,000 more | two | 0.4 s |
+| the same | a shuffle | 1.3 s |
+| some fifty shapes with hubs, of 100,000 nodes | up to 300 that move | under 6 s |
+| the same shapes, of 10,000 nodes | a shuffle | under 20 s |
+| a line of a million, with a hub joined to every node | twenty | 10 s |
+| a star of 40,000 with one more edge | a shuffle | 35 s |
+| two joined stars of 40,000 each | a shuffle | 4 minutes |
+| a line of 100,000, with a hub joined to every node | a shuffle | 12 minutes |
+
+That last plan took 600 MB and gained nothing, where the ordinary plan took under a second.
 
 ## What's proved
 
@@ -177,16 +197,16 @@ The proofs don't limit time or memory, and don't say that a plan's rounds are ne
 ## What's only tested
 
 - The quick plan's limits for lines, rings, grids and nodes that are all joined, with no cap, alone and beside other pieces.
-- That a quick plan gains anything on other shapes. tests/racks.tests holds seven of them to within 10% of their measured rounds.
+- That a quick plan gains anything on other shapes. tests/racks.tests holds twelve requests to within 10% of their measured rounds, and five of those have hubs.
 - That with no cap, a piece only gets more swaps in a quick plan if it finishes sooner, and gets none if its tokens all start at home.
 - That when too many swaps are ready for the cap, those that run earliest without it go first.
 - That a cap doesn't change a quick plan's swaps, unless the ordinary plan's would then finish sooner.
 - The sizes in the tables above. test/large.sh reads them from this page, and fails if a plan's swaps or rounds differ by more than 5%. tests/sizes.tests also lets no ordinary plan grow by more than 5% on shuffles of a tree of 500, a ring of 100 and a half-empty grid.
-- That turning a full ring by the ordinary plan takes under two rounds for each node, or four for an exact half turn.
+- That turning a full ring by the ordinary plan takes under two rounds for each node with no cap, however it's numbered and listed. A half turn is allowed four, and takes n/2 rounds for n nodes, which is the fewest possible.
 - That repeating an edge, or joining a node to itself, leaves either plan the same.
 - The wording of refusals, and the plans in the examples.
 - That every swap of an ordinary plan brings some token nearer, which of its arrows a token takes, and where a rotation begins. These affect only how short a plan is.
 
 The tests also replay plans on a plain model, compare capped rounds with a slow model's, and compare ordinary ones with the best plan for every arrangement on every graph of four nodes.
 
-The times and the memory above were measured by hand. The only checks on them are time limits. test/large.sh has ten minutes, a minute for each quick plan of a 100 × 100 grid, and ten seconds for each plan of the line of 1,000 with a cap of 1. tests/work.tests has 30 seconds for each of a large refusal and some requests whose trips pass a hub of 100,000 edges or more.
+The times and the memory above were measured by hand. The only checks on them are time limits. test/large.sh has ten minutes, a minute for each quick plan of a 100 × 100 grid, and ten seconds for each plan of the line of 1,000 with a cap of 1. test/hubs.sh has ten seconds for each of 70 quick plans beside hubs, of which 60 move a few tokens on drawn networks of 50,000 nodes, and twenty for a shuffle of a cluster and its clients. tests/work.tests has 30 seconds for each of a large refusal and some requests whose trips pass a hub of 100,000 edges or more.
