@@ -5,9 +5,9 @@ import tokenswap { Edge, Plan, Token }
 import ./model
 import ./requests { line, rectangle, reversal, span, tokens_to }
 
-type Kind = ordinary | quick
+pub type Kind = ordinary | quick
 
-fn Kind.plan(self, node_count: Size, edges: [Edge], tokens: [Token], cap: Int?) -> Plan {
+pub fn Kind.plan(self, node_count: Size, edges: [Edge], tokens: [Token], cap: Int?) -> Plan {
   match self {
     :ordinary => tokenswap.plan(node_count, edges, tokens, cap)
     :quick => tokenswap.quick_plan(node_count, edges, tokens, cap)
@@ -16,7 +16,7 @@ fn Kind.plan(self, node_count: Size, edges: [Edge], tokens: [Token], cap: Int?) 
 
 // The plan with this cap, once the model has passed it. It has to make the swaps that it makes with
 // no cap, unless the ordinary plan's would then finish sooner.
-fn Kind.checked(self, node_count: Size, edges: [Edge], tokens: [Token], cap: Int) -> Plan {
+pub fn Kind.checked(self, node_count: Size, edges: [Edge], tokens: [Token], cap: Int) -> Plan {
   capped = @plan(node_count, edges, tokens, cap)
   candidates = [@plan(node_count, edges, tokens, none), tokenswap.plan(node_count, edges, tokens)]
   lengths = candidates.map(plan => model.capped_rounds(plan.swaps, cap).size)
@@ -82,6 +82,28 @@ test "a reversed line of 1,000 takes 499,500 rounds with a cap of 1" {
   kind = each(Kind.all)
   plan = kind.plan(1000, line(1000), reversal(1000), 1)
   expect plan.rounds.size == 499_500 and plan.lower_bound_on_rounds == 250_000
+}
+
+test "a long trip waits for the swaps that run earlier with no cap" {
+  pairs: List<Edge> = [(5, 6), (7, 8), (9, 10), (11, 12)]
+  tokens = (pairs + [(0, 4)]).map(((start, target)) => Token { start, target })
+  plan = Kind.ordinary.checked(13, line(5) + pairs, tokens, 2)
+  expect plan.rounds
+    == [[(5, 6), (7, 8)], [(9, 10), (11, 12)], [(0, 1)], [(1, 2)], [(2, 3)], [(3, 4)]]
+  expect plan.lower_bound_on_rounds == 4
+}
+
+test "a graph with no nodes gets an empty plan, unless its cap is below 1" {
+  kind = each(Kind.all)
+  plan = kind.checked(0, [], [], 1)
+  expect plan.swaps.is_empty() and plan.rounds.is_empty()
+  expect plan.lower_bound == 0 and plan.lower_bound_on_rounds == 0
+  expect kind.plan(0, [], [], 0) fails :cap_below_one
+}
+
+test "edges that join nodes to themselves take a token nowhere" {
+  stranded = [Token { start: 0, target: 1 }]
+  expect each(Kind.all).plan(2, [(0, 0), (1, 1)], stranded, 1) fails :unreachable(0)
 }
 
 test "a cap below 1 is refused before any other fault" {

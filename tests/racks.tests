@@ -2,6 +2,7 @@
 
 import random
 import tokenswap { Edge, Token }
+import ./caps { Kind }
 import ./quick { checked_plan }
 import ./requests {
   clique, cluttered, grid, line, rectangle, renamed, reversal, ring, shuffled_nodes, span,
@@ -86,4 +87,25 @@ test "plans stay quick on many small racks that share two hubs" {
   racks = line(600).filter(((_, b)) => b % 12 > 0) + ends
   expect_about(307, 602, racks, shuffle(600))
   expect_about(14, 602, racks, tokens_to(span(0, 600).map(node => node / 12 * 12 + 11 - node % 12)))
+}
+
+test "a cluster beside a hub's clients turns in 7 quick rounds, or in 13 with a cap of 10" {
+  edges = clique(100) + clients(0, 100, 1000)
+  tokens = span(1, 100).map(start => Token { start, target: start % 99 + 1 })
+  kind = each(Kind.all)
+
+  uncapped = kind.plan(1000, edges, tokens, none)
+  expect uncapped.swaps.size == 98 and uncapped.rounds.size == if kind is :quick { 7 } else { 98 }
+
+  capped = kind.checked(1000, edges, tokens, 10)
+  expect capped.swaps.size == 98 and capped.rounds.size == if kind is :quick { 13 } else { 98 }
+  expect capped.lower_bound_on_rounds == 5
+}
+
+test "two hubs trade tokens while a separate line is reversed" {
+  (row, reversed) = renamed(line(8), reversal(8), span(100, 108))
+  edges = clients(0, 2, 100) + clients(1, 2, 100) + row
+  plan = checked_plan(108, edges, tokens_to([1, 0]) + reversed)
+  expect plan.swaps.size == 32 and plan.lower_bound == 18 and plan.lower_bound_on_rounds == 7
+  expect plan.rounds.map(round => round.count(((a, _)) => a < 100)) == [2, 2, 0, 0, 0, 0, 0, 0]
 }

@@ -1,7 +1,9 @@
-// How many rounds it takes to turn a full ring.
+// How many rounds it takes to turn a ring.
 
 import random
 import tokenswap { Edge, Plan, Token }
+import ./caps { Kind }
+import ./quick { checked_plan }
 import ./requests { cluttered, renamed, ring, span, tokens_to }
 
 fn turn(node_count: Size, steps: Int) -> List<Token> {
@@ -31,6 +33,30 @@ test "half a turn is quick when two nodes trade names" {
   names.swap(750, 751)
   (edges, tokens) = renamed(ring(1000), turn(1000, 500), names)
   expect_quick_half_turn(1000, edges, tokens.sorted_by(token => token.start))
+}
+
+test "two rings make their half turns at the same time" {
+  (edges, tokens) = renamed(ring(8), turn(8, 4), span(6, 14))
+  plan = each(Kind.all).plan(14, ring(6) + edges, turn(6, 3) + tokens, none)
+  expect plan.swaps.size == 25 and plan.rounds.size == 4
+  expect plan.lower_bound == 25 and plan.lower_bound_on_rounds == 4
+}
+
+test "half a turn of a ring of 8 takes the fewest rounds that its cap allows" {
+  (cap, rounds) = each((4, 4), (3, 6), (2, 8))
+  plan = each(Kind.all).checked(8, ring(8), turn(8, 4), cap)
+  expect plan.swaps.size == 16 and plan.rounds.size == rounds
+  expect plan.lower_bound_on_rounds == rounds
+}
+
+test "with every other node empty, a quick half turn saves a round for three more swaps" {
+  tokens = turn(8, 4).filter(token => token.start % 2 == 0)
+  ordinary = tokenswap.plan(8, ring(8), tokens)
+  expect ordinary.swaps.size == 13 and ordinary.rounds.size == 5
+
+  quick = checked_plan(8, ring(8), tokens)
+  expect quick.swaps.size == 16 and quick.rounds.size == 4
+  expect quick.lower_bound == 8 and quick.lower_bound_on_rounds == 4
 }
 
 // The numbers below `count`, anywhere from in order to shuffled. People's lists are mostly in
