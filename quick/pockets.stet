@@ -125,12 +125,15 @@ fn Pockets.trips(self, id: Size, contents: Contents) -> List<(Node, Node)> {
   claim every trip in result { trip.0 < @pocket_of.size and trip.1 < @pocket_of.size }
 
   holders = @all[id].nodes.map(node => contents.holders[node])
-  sources = holders.filter(node => @pocket_of[node] != id).sorted_by(node => @tree.ranks[node])
   sinks = @all[id].nodes.filter(node => @pocket_of[contents.homes[node]] != id)
+
+  // Using `sorted_by` would make the package's proofs rest on a claim that std only assumes.
+  sources =
+    holders.filter(node => @pocket_of[node] != id).map(node => (@tree.ranks[node], node)).sorted()
 
   // There are as many of one as of the other.
   var trips = List<(Node, Node)>()
-  for at, source in sources { trips.push((source, sinks.get(at) else break)) }
+  for at, (_, source) in sources { trips.push((source, sinks.get(at) else break)) }
   trips
 }
 
