@@ -16,11 +16,11 @@ pub fn schedule(node_count: Size, swaps: [Swap], cap: Int?) -> List<List<Swap>> 
   }
 
   uncapped = pack(node_count, swaps)
-  if cap is some(most) { spread(node_count, uncapped, most) } else { uncapped }
+  if cap is some(most) { regroup(node_count, uncapped, most) } else { uncapped }
 }
 
 // Puts each swap in the first round that comes after all the earlier swaps on its two nodes.
-pub fn pack(node_count: Size, swaps: [Swap]) -> List<List<Swap>> {
+fn pack(node_count: Size, swaps: [Swap]) -> List<List<Swap>> {
   proved require are_in_range(node_count, swaps)
   claim are_rounds_of(result, swaps)
   claim every round in result { are_in_range(node_count, round) }
@@ -46,7 +46,7 @@ pub fn pack(node_count: Size, swaps: [Swap]) -> List<List<Swap>> {
 //
 // That needs no queue. A swap waits for one of the uncapped round before its own, and every round
 // from there on is full but the last. So it goes in that last round, or else in one after it.
-fn spread(node_count: Size, take uncapped: List<List<Swap>>, cap: Int) -> List<List<Swap>> {
+fn regroup(node_count: Size, take uncapped: List<List<Swap>>, cap: Int) -> List<List<Swap>> {
   proved require cap >= 1, every batch in uncapped { are_in_range(node_count, batch) }
   proved require none_can_run_sooner(uncapped), are_runnable(uncapped)
   claim are_equivalent(in_order(result), in_order(uncapped)) and are_runnable(result)
@@ -160,7 +160,7 @@ fn add_to_round(edit rounds: List<List<Swap>>, at: Size, swap: Swap) {
   }
 }
 
-pub spec fn are_rounds_of(rounds: [List<Swap>], swaps: [Swap]) -> Bool {
+spec fn are_rounds_of(rounds: [List<Swap>], swaps: [Swap]) -> Bool {
   are_equivalent(in_order(rounds), swaps) and none_can_run_sooner(rounds) and are_runnable(rounds)
 }
 

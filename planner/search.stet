@@ -61,7 +61,7 @@ pub fn Search.shortest_paths(edit self, graph: Graph, start: Node, target: Node)
   proved require are_connected(graph.edges, start, target)
   claim @suits(graph) and lead_to(graph.edges, result, start, target)
 
-  visited = spread(graph, edit @distances, start, target)
+  visited = measure_distances(graph, edit @distances, start, target)
   layers = descend(graph, @distances, visited, start, proof_only(target))
   forget(edit @distances, visited)
   layers
@@ -82,7 +82,12 @@ fn forget(edit distances: List<Int>, visited: [Node]) {
 
 // Writes down distances to the target, nearest first, until start has one. Returns the nodes that
 // got one.
-fn spread(graph: Graph, edit distances: List<Int>, start: Node, target: Node) -> List<Node> {
+fn measure_distances(
+  graph: Graph,
+  edit distances: List<Int>,
+  start: Node,
+  target: Node,
+) -> List<Node> {
   proved require distances.size == graph.node_count(),
     start < distances.size,
     target < distances.size

@@ -3,8 +3,8 @@
 // they belong in, so they can spread over all the ways across and never block each other for good.
 
 import ../planner/graph { Graph, Node }
+import ./cut { Cut, Side }
 import ./draft { Draft }
-import ./halves { Cut, Side }
 import ./pockets { Pockets }
 import ./region { Region }
 import ./sweep
@@ -79,7 +79,7 @@ fn cross(region: Region, sides: [Side], nodes: [Node], edit draft: Draft, max_sw
   var wishes = wanted_sides(region, sides, from_cut)
   sources = from_cut.filter(node => sides[node] == :left and wishes[node] == :right)
   is_sink = List.filled_by(sides.size, node => sides[node] == :right and wishes[node] == :left)
-  var hops = traffic.spread(region.graph, sources, is_sink)
+  var hops = traffic.find_paths(region.graph, sources, is_sink)
 
   var ready = Heap<Hop>()
   for from, around in region.graph.neighbors {

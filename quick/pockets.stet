@@ -5,8 +5,8 @@
 import ../planner/graph { Graph, Node }
 import ../planner/pieces
 import ./contents { Contents }
+import ./cut { Cut, Side }
 import ./draft { Draft }
-import ./halves { Cut, Side }
 import ./region { Region }
 import ./tree { Tree }
 

@@ -16,7 +16,7 @@ pub spec fn total(traffic: Traffic) -> Int {
 
 // Each source in turn takes the cheapest path to a sink that's still free. A node costs one more
 // for each earlier path through it.
-pub fn spread(graph: Graph, sources: [Node], take is_sink: List<Bool>) -> Traffic {
+pub fn find_paths(graph: Graph, sources: [Node], take is_sink: List<Bool>) -> Traffic {
   proved require is_sink.size == graph.node_count()
   proved require every node in sources { node < graph.node_count() }
 
