@@ -4,6 +4,7 @@ import ../terms {
   Edge, Swap, Token, after_swap, after_swaps, all_move_tokens, have_own_places, is_edge, use_edges,
 }
 import ./graph { Graph, Node }
+import ./timeline { Timeline }
 
 // A position in the request's tokens.
 pub type TokenId = Size
@@ -11,12 +12,12 @@ pub type TokenId = Size
 pub type Placement {
   pub readonly occupants: List<TokenId?>,
   pub readonly swaps: List<Swap>,
-  rounds_used: List<Size>,  // How many rounds it takes to make each node's swaps so far.
+  timeline: Timeline,
   pub readonly edges: ProofOnly<List<Edge>>,
   pub readonly tokens: ProofOnly<List<Token>>,
 }
   claim use_edges(@swaps, @edges) and all_move_tokens(@swaps, @tokens)
-  claim @rounds_used.size == @occupants.size and every used in @rounds_used { used <= @swaps.size }
+  claim @timeline.fits(@occupants.size, @swaps.size)
   // Each token is where a replay of the swaps leaves it, and nowhere else.
   claim every id in 0..@tokens.size {
     0 <= @node_of(id) < @occupants.size and @occupants[@node_of(id)] == id
@@ -45,7 +46,7 @@ pub fn Placement.new(graph: Graph, tokens: [Token]) -> Placement {
   Placement {
     occupants,
     swaps: [],
-    rounds_used: List<Size>.filled(graph.node_count(), 0),
+    timeline: Timeline(graph.node_count()),
     edges: graph.edges,
     tokens: proof_only(tokens),
   }
@@ -65,9 +66,7 @@ pub fn Placement.swap(edit self, a: Node, b: Node) {
 
   @occupants.swap(a, b)
   @swaps.push((a, b))
-  used = max(@rounds_used[a], @rounds_used[b]) + 1
-  @rounds_used[a] = used
-  @rounds_used[b] = used
+  @timeline.add(a, b)
 }
 
 // Moves the contents of each node of a loop to the next one, and those of the last to the first.
@@ -102,7 +101,7 @@ fn Placement.best_cut(self, nodes: [Node]) -> Size {
 
   head_starts = List.filled_by(nodes.size, cut => {
     before = if cut > 0 { cut - 1 } else { nodes.size - 1 }
-    @rounds_used[nodes[cut]] - @rounds_used[nodes[before]]
+    @timeline.free_from[nodes[cut]] - @timeline.free_from[nodes[before]]
   })
 
   head_starts.find_max_by(rounds => rounds) else panic("a loop has nodes")

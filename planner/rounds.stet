@@ -4,6 +4,7 @@ import ../terms {
   Swap, after_swaps, are_apart, are_in_range, can_run_together, in_order, is_valid_cap, keep_to,
   none_can_run_sooner, none_wait_needlessly, swaps_on,
 }
+import ./timeline { Timeline }
 
 // Groups the swaps into rounds, which keep to the cap if there is one.
 pub fn schedule(node_count: Size, swaps: [Swap], cap: Int?) -> List<List<Swap>> {
@@ -25,16 +26,15 @@ fn pack(node_count: Size, swaps: [Swap]) -> List<List<Swap>> {
   claim are_rounds_of(result, swaps)
   claim every round in result { are_in_range(node_count, round) }
 
-  var rounds = List<List<Swap>>(), free_from = List<Size>.filled(node_count, 0)
+  var rounds = List<List<Swap>>(), timeline = Timeline(node_count)
   for done, swap in swaps {
-    invariant free_from.size == node_count and are_free(rounds, free_from)
-    invariant were_busy(rounds, free_from)
+    invariant timeline.free_from.size == node_count and are_free(rounds, timeline)
+    invariant were_busy(rounds, timeline)
     invariant are_rounds_of(rounds, swaps[..done])
 
-    at = max(free_from[swap.0], free_from[swap.1])
+    at = timeline.earliest(swap.0, swap.1)
     add_to_round(edit rounds, at, swap)
-    free_from[swap.0] = at + 1
-    free_from[swap.1] = at + 1
+    timeline.add_at(at, swap.0, swap.1)
     prove swaps[..done + 1] == swaps[..done] + [swap]
   }
 
@@ -52,22 +52,18 @@ fn regroup(node_count: Size, take uncapped: List<List<Swap>>, cap: Int) -> List<
   claim are_equivalent(in_order(result), in_order(uncapped)) and are_runnable(result)
   claim keep_to(result, cap) and none_wait_needlessly(result, cap)
 
-  var rounds = List<List<Swap>>(), free_from = List<Size>.filled(node_count, 0)
+  var rounds = List<List<Swap>>(), timeline = Timeline(node_count)
   spec batches = uncapped
   for done, batch in take uncapped {
     invariant are_equivalent(in_order(rounds), in_order(batches[..done]))
-
-    // Whatever waits for a swap of the latest batch finds no room before the last round.
     invariant if done == 0 {
       rounds.is_empty()
     } else {
-      every swap in batches[done - 1] {
-        are_full(rounds, min(free_from[swap.0], free_from[swap.1]), rounds.size - 1, cap)
-      }
+      are_full_after(rounds, timeline, batches[done - 1], cap)
     }
 
     spec before = in_order(rounds)
-    add_batch(edit rounds, edit free_from, batch, cap)
+    add_batch(edit rounds, edit timeline, batch, cap)
     proof both_go_on(before, in_order(batches[..done]), batch)
   }
 
@@ -76,60 +72,59 @@ fn regroup(node_count: Size, take uncapped: List<List<Swap>>, cap: Int) -> List<
 
 // Adds the swaps of one uncapped round. They fill the unfinished round if they're ready for it, and
 // then new rounds one by one.
-fn add_batch(edit rounds: List<List<Swap>>, edit free_from: List<Size>, batch: [Swap], cap: Int) {
-  proved require cap >= 1, are_capped(rounds, free_from, cap)
-  proved require are_in_range(free_from.size, batch), can_run_together(batch)
+fn add_batch(edit rounds: List<List<Swap>>, edit timeline: Timeline, batch: [Swap], cap: Int) {
+  proved require cap >= 1, are_capped(rounds, timeline, cap)
+  proved require are_in_range(timeline.free_from.size, batch), can_run_together(batch)
   proved require every swap in batch {
-    are_full(rounds, max(free_from[swap.0], free_from[swap.1]), rounds.size - 1, cap)
+    are_full(rounds, timeline.earliest(swap.0, swap.1), rounds.size - 1, cap)
   }
 
-  claim free_from.size == old free_from.size and are_capped(rounds, free_from, cap)
+  claim timeline.free_from.size == old timeline.free_from.size and are_capped(rounds, timeline, cap)
   claim are_equivalent(in_order(rounds), in_order(old rounds) + batch)
-  claim every swap in batch {
-    are_full(rounds, min(free_from[swap.0], free_from[swap.1]), rounds.size - 1, cap)
-  }
+  claim are_full_after(rounds, timeline, batch, cap)
 
   unfinished = max(rounds.size - 1, 0)
   for done, swap in batch {
     invariant old rounds.size <= rounds.size
       and are_full(rounds, unfinished + 1, rounds.size - 1, cap)
     invariant every i in 0..done {
-      unfinished < min(free_from[batch[i].0], free_from[batch[i].1])
+      unfinished < min(timeline.free_from[batch[i].0], timeline.free_from[batch[i].1])
     }
 
     invariant every i in done..batch.size {
-      free_from[batch[i].0] == (old free_from)[batch[i].0]
-        and free_from[batch[i].1] == (old free_from)[batch[i].1]
+      timeline.free_from[batch[i].0] == (old timeline).free_from[batch[i].0]
+        and timeline.free_from[batch[i].1] == (old timeline).free_from[batch[i].1]
     }
 
-    ready = max(free_from[swap.0], free_from[swap.1])
+    ready = timeline.earliest(swap.0, swap.1)
     at = round_with_room(rounds, max(ready, unfinished), cap)
 
     // No round that the swap passes over had room for it.
     prove are_full(rounds, ready, at, cap)
 
     spec before = in_order(rounds)
-    book(edit rounds, edit free_from, at, swap, cap)
+    book(edit rounds, edit timeline, at, swap, cap)
     proof both_go_on(before, in_order(old rounds) + batch[..done], [swap])
     prove in_order(old rounds) + batch[..done + 1] == in_order(old rounds) + batch[..done] + [swap]
   }
 }
 
 // Puts a swap in the first round that has room for it, once its nodes are free.
-fn book(edit rounds: List<List<Swap>>, edit free_from: List<Size>, at: Size, swap: Swap, cap: Int) {
-  proved require cap >= 1, are_capped(rounds, free_from, cap), are_in_range(free_from.size, [swap])
-  proved require max(free_from[swap.0], free_from[swap.1]) <= at <= rounds.size
-  proved require are_full(rounds, max(free_from[swap.0], free_from[swap.1]), at, cap)
+fn book(edit rounds: List<List<Swap>>, edit timeline: Timeline, at: Size, swap: Swap, cap: Int) {
+  proved require cap >= 1, are_capped(rounds, timeline, cap)
+  proved require are_in_range(timeline.free_from.size, [swap])
+  proved require timeline.earliest(swap.0, swap.1) <= at <= rounds.size
+  proved require are_full(rounds, timeline.earliest(swap.0, swap.1), at, cap)
   proved require at == rounds.size or rounds[at].size < cap
-  claim are_capped(rounds, free_from, cap)
+  claim are_capped(rounds, timeline, cap)
   claim are_equivalent(in_order(rounds), in_order(old rounds) + [swap])
   claim rounds.size == max(old rounds.size, at + 1)
   claim every i in 0..old rounds.size { (old rounds)[i].size <= rounds[i].size }
-  claim free_from == (old free_from).with_item_at(swap.0, at + 1).with_item_at(swap.1, at + 1)
+  claim timeline.free_from
+    == (old timeline).free_from.with_item_at(swap.0, at + 1).with_item_at(swap.1, at + 1)
 
   add_to_round(edit rounds, at, swap)
-  free_from[swap.0] = at + 1
-  free_from[swap.1] = at + 1
+  timeline.add_at(at, swap.0, swap.1)
 }
 
 // The round `wanted` if it has room, or else the last round if that has, or else a new one.
@@ -169,9 +164,9 @@ spec fn are_runnable(rounds: [List<Swap>]) -> Bool {
 }
 
 // All that holds of the rounds while they're filled under a cap.
-spec fn are_capped(rounds: [List<Swap>], free_from: [Size], cap: Int) -> Bool {
-  are_free(rounds, free_from)
-    and were_busy(rounds, free_from)
+spec fn are_capped(rounds: [List<Swap>], timeline: Timeline, cap: Int) -> Bool {
+  are_free(rounds, timeline)
+    and were_busy(rounds, timeline)
     and are_runnable(rounds)
     and keep_to(rounds, cap)
     and none_wait_needlessly(rounds, cap)
@@ -184,6 +179,13 @@ spec fn are_full(rounds: [List<Swap>], from: Int, until: Int, cap: Int) -> Bool 
   }
 }
 
+// Whatever waits for a swap of this batch finds no room before the last round.
+spec fn are_full_after(rounds: [List<Swap>], timeline: Timeline, batch: [Swap], cap: Int) -> Bool {
+  are_in_range(timeline.free_from.size, batch) and every (a, b) in batch {
+    are_full(rounds, min(timeline.free_from[a], timeline.free_from[b]), rounds.size - 1, cap)
+  }
+}
+
 // The two lists have the same swaps, with the same order and the same effect on every node.
 spec fn are_equivalent(a: [Swap], b: [Swap]) -> Bool {
   is_permutation(a, b) and every node: Int {
@@ -192,16 +194,17 @@ spec fn are_equivalent(a: [Swap], b: [Swap]) -> Bool {
 }
 
 // No round uses a node from its `free_from` on.
-spec fn are_free(rounds: [List<Swap>], free_from: [Size]) -> Bool {
-  (every at in free_from { at <= rounds.size }) and every at, round in rounds {
-    are_in_range(free_from.size, round)
-      and every swap in round { at < free_from[swap.0] and at < free_from[swap.1] }
+spec fn are_free(rounds: [List<Swap>], timeline: Timeline) -> Bool {
+  (every at in timeline.free_from { at <= rounds.size }) and every at, round in rounds {
+    are_in_range(timeline.free_from.size, round) and every swap in round {
+      at < timeline.free_from[swap.0] and at < timeline.free_from[swap.1]
+    }
   }
 }
 
 // The round just before a node's `free_from` does use it.
-spec fn were_busy(rounds: [List<Swap>], free_from: [Size]) -> Bool {
-  every node, at in free_from {
+spec fn were_busy(rounds: [List<Swap>], timeline: Timeline) -> Bool {
+  every node, at in timeline.free_from {
     if 0 < at <= rounds.size {
       any swap in rounds[at - 1] { swap.0 == node or swap.1 == node }
     }

@@ -1,17 +1,18 @@
 // Swaps that are being tried out on one connected piece, and where they leave its tokens.
 
 import ../planner/graph { Node }
+import ../planner/timeline { Timeline }
 import ../terms { Swap, are_in_range }
 
 pub type Draft {
   pub readonly targets: List<Node?>,  // Where the token that's now on each node belongs.
   pub readonly swaps: List<Swap>,
-  pub readonly rounds_used: List<Size>,  // How many rounds it takes to make each node's swaps.
+  pub readonly timeline: Timeline,
   pub readonly rounds: Size,
   pub readonly rounds_to_beat: Size,
 }
   claim are_places(@targets) and are_in_range(@targets.size, @swaps)
-  claim @rounds_used.size == @targets.size and every used in @rounds_used { used <= @swaps.size }
+  claim @timeline.fits(@targets.size, @swaps.size)
 
 // Each item names a position in this same list, or nothing.
 pub spec fn are_places(places: [Size?]) -> Bool {
@@ -24,8 +25,8 @@ pub fn Draft.new(take targets: List<Node?>, rounds_to_beat: Size) -> Draft {
   proved require are_places(targets)
   claim result.targets.size == old targets.size
 
-  rounds_used = List<Size>.filled(targets.size, 0)
-  Draft { targets, swaps: [], rounds_used, rounds: 0, rounds_to_beat }
+  timeline = Timeline(targets.size)
+  Draft { targets, swaps: [], timeline, rounds: 0, rounds_to_beat }
 }
 
 // Swapping two empty nodes would change nothing, so that's left out.
@@ -36,10 +37,8 @@ pub fn Draft.swap(edit self, a: Node, b: Node) {
   if @targets[a] is none and @targets[b] is none { return }
   @targets.swap(a, b)
   @swaps.push((a, b))
-  used = max(@rounds_used[a], @rounds_used[b]) + 1
-  @rounds_used[a] = used
-  @rounds_used[b] = used
-  @rounds = max(@rounds, used)
+  @timeline.add(a, b)
+  @rounds = max(@rounds, @timeline.free_from[a])
 }
 
 // A draft that's late will be thrown away, so there's no use in going on with it.

@@ -159,7 +159,7 @@ fn offer(
   claim are_hops_among(ready.items(), nodes.size)
 
   if can_pass(wishes, from, to) and hops.get((from, to)) is some(backlog) and backlog > 0 {
-    round = max(draft.rounds_used[nodes[from]], draft.rounds_used[nodes[to]])
+    round = draft.timeline.earliest(nodes[from], nodes[to])
     ready.push(Hop { round, backlog, from, to }, comes_first)
   }
 }

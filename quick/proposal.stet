@@ -5,6 +5,7 @@
 
 import ../planner/graph { Graph, Node }
 import ../planner/pieces
+import ../planner/timeline { Timeline }
 import ../terms { Swap, Token, are_in_range, have_own_places }
 import ./clique
 import ./draft { Draft }
@@ -59,16 +60,11 @@ fn split(graph: Graph, tokens: [Token], distances: [Int], swaps: [Swap]) -> Map<
     piece.longest_distance = max(piece.longest_distance, distances[id])
   }
 
-  var rounds_used = List<Size>.filled(graph.node_count(), 0)
-  for done, (a, b) in swaps {
-    invariant every used in rounds_used { used <= done }
-
-    used = max(rounds_used[a], rounds_used[b]) + 1
-    rounds_used[a] = used
-    rounds_used[b] = used
+  timeline = Timeline.after(graph.node_count(), swaps)
+  for (a, b) in swaps {
     edit piece = by_label.get_or_insert(labels[a], Piece {})
     piece.swaps.push((a, b))
-    piece.rounds = max(piece.rounds, used)
+    piece.rounds = max(piece.rounds, timeline.free_from[a])
   }
 
   by_label
