@@ -56,6 +56,17 @@ pub fn label_pieces(graph: Graph) -> List<Int> {
   labels
 }
 
+// The nodes that have each label, in order.
+pub fn nodes_by_label(labels: [Int]) -> Map<Int, List<Node>> {
+  claim every _, nodes in result {
+    every node in nodes { node < labels.size }
+  }
+
+  var by_label = Map<Int, List<Node>>()
+  for node, label in labels { by_label.get_or_insert(label, []).push(node) }
+  by_label
+}
+
 fn flood(graph: Graph, edit labels: List<Int>, first: Node) {
   proved require are_labels(graph, labels, []), first < labels.size, labels[first] == unlabeled
   claim are_labels(graph, labels, []) and labels[first] == first

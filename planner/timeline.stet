@@ -40,6 +40,15 @@ pub fn Timeline.earliest(self, a: Node, b: Node) -> Size {
   max(@free_from[a], @free_from[b])
 }
 
+// How many rounds it takes until all these nodes are free.
+pub fn Timeline.rounds_for(self, nodes: [Node]) -> Size {
+  proved require every node in nodes { node < @free_from.size }
+
+  var rounds: Size = 0
+  for node in nodes { rounds = max(rounds, @free_from[node]) }
+  rounds
+}
+
 // Puts a swap in its earliest round.
 pub fn Timeline.add(edit self, a: Node, b: Node) {
   proved require a < @free_from.size, b < @free_from.size, @earliest(a, b) < Size.largest()

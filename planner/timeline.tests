@@ -5,6 +5,7 @@ test "a swap waits for the earlier swaps on its two nodes, and for no others" {
   timeline = Timeline.after(6, [(0, 1), (1, 2), (3, 4)])
   expect timeline.free_from == [1, 2, 2, 1, 1, 0]
   expect timeline.earliest(0, 2) == 2 and timeline.earliest(4, 5) == 1
+  expect timeline.rounds_for([0, 1, 2]) == 2 and timeline.rounds_for([5]) == 0
 }
 
 test "a swap that's put off holds up the later ones on its nodes" {

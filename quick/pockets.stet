@@ -47,7 +47,7 @@ pub fn Pockets.find(region: Region, cut: Cut) -> Pockets? {
   tree = Tree(region.graph, stem)
   var all = List<Pocket>(), rest = copy stem
   var pocket_of = List<Size?>.filled(region.targets.size, none)
-  for _, nodes in take pieces_among(region, tree.order[stem.size..]) {
+  for nodes in take pieces_among(region, tree.order[stem.size..]) {
     if nodes.first() is some(first) and is_small(nodes.size, region.graph) {
       for node in nodes { pocket_of[node] = all.size }
       all.push(Pocket { nodes, gate: tree.parents[first] })
@@ -78,18 +78,14 @@ fn stem_of(graph: Graph, cut: Cut) -> List<Node>? {
 }
 
 // The connected pieces that these nodes make by themselves.
-fn pieces_among(region: Region, nodes: [Node]) -> Map<Int, List<Node>> {
+fn pieces_among(region: Region, nodes: [Node]) -> List<List<Node>> {
   proved require every node in nodes { node < region.targets.size }
-  claim every _, piece in result {
+  claim every piece in result {
     every node in piece { node < region.targets.size }
   }
 
-  var by_label = Map<Int, List<Node>>()
-  for at, label in pieces.label_pieces(Region(region.graph, region.targets, nodes).graph) {
-    by_label.get_or_insert(label, []).push(nodes[at])
-  }
-
-  by_label
+  labels = pieces.label_pieces(Region(region.graph, region.targets, nodes).graph)
+  pieces.nodes_by_label(labels).map((_, piece) => piece.map(at => nodes[at]))
 }
 
 // Sends each pocket its own tokens. The draft knows the region's node i as `nodes[i]`.

@@ -27,55 +27,47 @@ pub fn propose(graph: Graph, tokens: [Token], distances: [Int], ordinary: [Swap]
   proved require are_in_range(graph.node_count(), ordinary)
 
   var targets = List<Node?>.filled(graph.node_count(), none)
-  for token in tokens { targets[token.start] = token.target }
+  var distance_from = List.filled(graph.node_count(), 0)
+  for id, token in tokens {
+    targets[token.start] = token.target
+    distance_from[token.start] = distances[id]
+  }
 
   var swaps = List<Swap>()
-  for _, piece in take split(graph, tokens, distances, ordinary) {
-    swaps.append(quickest(graph, targets, piece))
+  for piece in take split(graph, ordinary) {
+    // No swaps can be quicker than a token's distance.
+    is_quickest = piece.nodes.any(node => distance_from[node] == piece.rounds)
+    swaps.append(if is_quickest { piece.swaps } else { quickest(graph, targets, piece) })
   }
 
   swaps
 }
 
-// A connected piece, and the quickest swaps that are known for it.
-type Piece {
-  nodes: List<Node> = [],
-  longest_distance: Int = 0,
-  swaps: List<Swap> = [],
-  rounds: Size = 0,
-}
+// A connected piece, the quickest swaps that are known for it, and the rounds that they take.
+type Piece { nodes: List<Node>, swaps: List<Swap>, rounds: Size }
 
-fn split(graph: Graph, tokens: [Token], distances: [Int], swaps: [Swap]) -> Map<Int, Piece> {
-  proved require have_own_places(graph.node_count(), tokens), distances.size == tokens.size
+// Splits a plan's swaps by connected piece, and leaves out any piece that has none.
+fn split(graph: Graph, swaps: [Swap]) -> List<Piece> {
   proved require are_in_range(graph.node_count(), swaps)
-  claim every _, piece in result {
+  claim every piece in result {
     every node in piece.nodes { node < graph.node_count() }
   }
 
   labels = pieces.label_pieces(graph)
-  var by_label = Map<Int, Piece>()
-  for node, label in labels { by_label.get_or_insert(label, Piece {}).nodes.push(node) }
-  for id, token in tokens {
-    edit piece = by_label.get_or_insert(labels[token.start], Piece {})
-    piece.longest_distance = max(piece.longest_distance, distances[id])
-  }
-
   timeline = Timeline.after(graph.node_count(), swaps)
-  for (a, b) in swaps {
-    edit piece = by_label.get_or_insert(labels[a], Piece {})
-    piece.swaps.push((a, b))
-    piece.rounds = max(piece.rounds, timeline.free_from[a])
+  var swaps_by_label = swaps.group_by(((a, _)) => labels[a]), found = List<Piece>()
+  for label, nodes in take pieces.nodes_by_label(labels) {
+    own_swaps = swaps_by_label.swap_remove(label) else continue
+    rounds = timeline.rounds_for(nodes)
+    found.push(Piece { nodes, swaps: own_swaps, rounds })
   }
 
-  by_label
+  found
 }
 
 fn quickest(graph: Graph, targets: [Node?], take piece: Piece) -> List<Swap> {
   proved require targets.size == graph.node_count(),
     every node in piece.nodes { node < targets.size }
-
-  // Nothing can be quicker than the longest distance.
-  if piece.rounds == piece.longest_distance { return piece.swaps }
 
   region = Region(graph, targets, piece.nodes)
   max_swaps = max_detour * i128(piece.swaps.size)

@@ -1,6 +1,7 @@
 // A method that goes wrong just loses to the ordinary plan, so these try each with no rival.
 
 import random
+import ../planner/rounds
 import ../terms { Edge }
 import ./check
 
@@ -45,6 +46,7 @@ fn expect_finished(node_count: Size, edges: [Edge], edit rng: random.Rng) {
   for method in [Method.halve, :overtake] {
     draft = attempt(method, Region(graph, targets, nodes.sorted()), 10_000, 100_000)
     expect draft.is_done() and check.does_the_job(graph, tokens, draft.swaps)
+    expect draft.rounds == rounds.schedule(node_count, draft.swaps, none).size
   }
 }
 
@@ -60,4 +62,12 @@ test "halving keeps to that limit while it fills pockets" {
   star = Region(Graph(100, spokes), targets, List<Node>.filled_by(100, node => node))
   draft = attempt(:halve, star, 1000, 50)
   expect draft.swaps.size == 50 and not draft.is_done()
+}
+
+test "each piece that has swaps gets its own, and the rounds that they take" {
+  found = split(Graph(6, [(0, 5), (5, 2), (1, 4)]), [(4, 1), (0, 5), (5, 2)])
+  expect found == [
+    Piece { nodes: [0, 2, 5], swaps: [(0, 5), (5, 2)], rounds: 2 },
+    Piece { nodes: [1, 4], swaps: [(4, 1)], rounds: 1 },
+  ]
 }
