@@ -10,6 +10,7 @@ pub type Draft {
   pub readonly timeline: Timeline,
   pub readonly rounds: Size,
   pub readonly rounds_to_beat: Size,
+  max_swaps: i128,
 }
   claim are_places(@targets) and are_in_range(@targets.size, @swaps)
   claim @timeline.fits(@targets.size, @swaps.size)
@@ -21,12 +22,12 @@ pub spec fn are_places(places: [Size?]) -> Bool {
   }
 }
 
-pub fn Draft.new(take targets: List<Node?>, rounds_to_beat: Size) -> Draft {
+pub fn Draft.new(take targets: List<Node?>, rounds_to_beat: Size, max_swaps: i128) -> Draft {
   proved require are_places(targets)
   claim result.targets.size == old targets.size
 
   timeline = Timeline(targets.size)
-  Draft { targets, swaps: [], timeline, rounds: 0, rounds_to_beat }
+  Draft { targets, swaps: [], timeline, rounds: 0, rounds_to_beat, max_swaps }
 }
 
 // Swapping two empty nodes would change nothing, so that's left out.
@@ -43,6 +44,10 @@ pub fn Draft.swap(edit self, a: Node, b: Node) {
 
 // A draft that's late will be thrown away, so there's no use in going on with it.
 pub fn Draft.is_late(self) -> Bool { @rounds >= @rounds_to_beat }
+
+// Whether it's late or has made all the swaps that it may. Only halving asks, since only its swaps
+// can get out of hand. A draft that's done by then is still good, unless it's late.
+pub fn Draft.should_give_up(self) -> Bool { @is_late() or @swaps.size >= @max_swaps }
 
 pub fn Draft.is_settled(self, node: Node) -> Bool {
   require node < @targets.size

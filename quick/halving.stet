@@ -14,8 +14,8 @@ import ./traffic { Count, Traffic }
 // and an even one that follows it lets several hubs work at once.
 const patience = 8
 
-// Leaves the draft unfinished if it comes to need more than `max_swaps`.
-pub fn sort(graph: Graph, edit draft: Draft, max_swaps: i128) {
+// Leaves the draft unfinished if it comes to one of its limits.
+pub fn sort(graph: Graph, edit draft: Draft) {
   proved require draft.targets.size == graph.node_count()
   claim draft.targets.size == graph.node_count()
 
@@ -25,17 +25,17 @@ pub fn sort(graph: Graph, edit draft: Draft, max_swaps: i128) {
     invariant are_parts(parts, graph.node_count())
 
     for nodes in replace(edit parts, []) {
-      if draft.is_late() or draft.swaps.size >= max_swaps { return }
+      if draft.should_give_up() { return }
       if nodes.all(node => draft.is_settled(node)) { continue }
 
       region = Region(graph, draft.targets, nodes)
       cut = Cut(region.graph)
       if pass >= patience and Pockets.find(region, cut) is some(found) {
-        found.fill(region, nodes, edit draft, max_swaps)
+        found.fill(region, nodes, edit draft)
         for pocket in found.all { parts.push(nodes_at(pocket.nodes, nodes)) }
         parts.push(nodes_at(found.rest, nodes))
       } else {
-        cross(region, cut.sides, nodes, edit draft, max_swaps)
+        cross(region, cut.sides, nodes, edit draft)
         for side in Side.all { parts.push(nodes_on(side, cut.sides, nodes)) }
       }
     }
@@ -68,7 +68,7 @@ fn nodes_at(positions: [Node], nodes: [Node]) -> List<Node> {
 }
 
 // Sends each of the region's tokens to its side. The draft knows the region's node i as `nodes[i]`.
-fn cross(region: Region, sides: [Side], nodes: [Node], edit draft: Draft, max_swaps: i128) {
+fn cross(region: Region, sides: [Side], nodes: [Node], edit draft: Draft) {
   proved require sides.size == region.targets.size, nodes.size == region.targets.size
   proved require every node in nodes { node < draft.targets.size }
   claim draft.targets.size == old draft.targets.size
@@ -86,7 +86,7 @@ fn cross(region: Region, sides: [Side], nodes: [Node], edit draft: Draft, max_sw
     for to in around { offer(edit ready, hops, wishes, draft, nodes, from, to) }
   }
 
-  while draft.swaps.size < max_swaps and ready.pop(comes_first) is some(Hop { from, to, .. }) {
+  while not draft.should_give_up() and ready.pop(comes_first) is some(Hop { from, to, .. }) {
     invariant are_hops_among(ready.items(), nodes.size)
     decreases (traffic.total(hops), ready.size)
 

@@ -1,5 +1,5 @@
 fn advanced(edges: [(Int, Int)], targets: List<Node?>) -> Draft {
-  var draft = Draft(targets, 1000)
+  var draft = Draft(targets, 1000, 100_000)
   advance(Graph(targets.size, edges), edit draft)
   draft
 }

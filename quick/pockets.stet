@@ -89,7 +89,7 @@ fn pieces_among(region: Region, nodes: [Node]) -> List<List<Node>> {
 }
 
 // Sends each pocket its own tokens. The draft knows the region's node i as `nodes[i]`.
-pub fn Pockets.fill(self, region: Region, nodes: [Node], edit draft: Draft, max_swaps: i128) {
+pub fn Pockets.fill(self, region: Region, nodes: [Node], edit draft: Draft) {
   proved require @pocket_of.size == region.targets.size, nodes.size == region.targets.size
   proved require every node in nodes { node < draft.targets.size }
   claim draft.targets.size == old draft.targets.size
@@ -105,7 +105,7 @@ pub fn Pockets.fill(self, region: Region, nodes: [Node], edit draft: Draft, max_
 
       is_filled[id] = true
       for (source, sink) in @trips(id, contents) {
-        if draft.is_late() or draft.swaps.size >= max_swaps { return }
+        if draft.should_give_up() { return }
         @send(id, @tree.path(source, sink), edit contents, nodes, edit draft)
       }
 

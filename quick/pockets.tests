@@ -22,8 +22,8 @@ test "a cycle of tokens through the pockets costs the hub one swap for each, whi
     if 4 <= node < 12 { 4 + (node + step - 4) % 8 } else { node }
   }))
 
-  var draft = Draft(region.targets, 100)
+  var draft = Draft(region.targets, 100, 100)
   found = pockets_of(region) else panic("the star has pockets")
-  found.fill(region, List<Node>.filled_by(13, node => node), edit draft, 100)
+  found.fill(region, List<Node>.filled_by(13, node => node), edit draft)
   expect draft.is_done() and draft.swaps.size == 8 + 1
 }

@@ -85,15 +85,15 @@ fn quickest(graph: Graph, targets: [Node?], take piece: Piece) -> List<Swap> {
 fn attempt(method: Method, region: Region, rounds_to_beat: Size, max_swaps: i128) -> Draft {
   claim result.targets.size == region.targets.size
 
-  var draft = Draft(region.targets, rounds_to_beat)
+  var draft = Draft(region.targets, rounds_to_beat, max_swaps)
   match method {
     :sort_clique => clique.sort(edit draft)
     :sort_line => line.sort(region.graph, edit draft)
     :sort_grid => if Grid.find(region.graph) is some(found) { found.sort(edit draft) }
-    :halve => halving.sort(region.graph, edit draft, max_swaps)
+    :halve => halving.sort(region.graph, edit draft)
     :overtake => {
       overtaking.advance(region.graph, edit draft)
-      halving.sort(region.graph, edit draft, max_swaps)
+      halving.sort(region.graph, edit draft)
     }
   }
 

@@ -56,7 +56,12 @@ test "halving gives up at its limit on swaps" {
   expect draft.swaps.size == 2 and not draft.is_done()
 }
 
-test "halving keeps to that limit while it fills pockets" {
+test "halving gives up in the middle of a crossing once it's late" {
+  reversed = Region(Graph(4, [(0, 1), (1, 2), (2, 3)]), [3, 2, 1, 0], [0, 1, 2, 3])
+  expect attempt(:halve, reversed, 1, 100).swaps.size == 1
+}
+
+test "halving keeps to its limit on swaps while it fills pockets" {
   spokes: List<Edge> = List.filled_by(99, leaf => (0, leaf + 1))
   targets = List<Node?>.filled_by(100, node => (node + 1) % 100)
   star = Region(Graph(100, spokes), targets, List<Node>.filled_by(100, node => node))
