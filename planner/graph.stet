@@ -16,6 +16,13 @@ spec fn lists_neighbors(neighbors: [List<Node>], edges: [Edge]) -> Bool {
   }
 }
 
+// Each part has only nodes below `node_count`.
+pub spec fn are_parts(parts: [List<Node>], node_count: Int) -> Bool {
+  every nodes in parts {
+    every node in nodes { node < node_count }
+  }
+}
+
 pub fn Graph.new(node_count: Size, edges: [Edge]) -> Graph {
   proved require are_in_range(node_count, edges)
   claim result.node_count() == node_count and result.edges == edges

@@ -1,6 +1,6 @@
 // Cuts a connected graph into two connected halves, which are as even as its shape easily allows.
 
-import ../planner/graph { Graph, Node }
+import ../planner/graph { Graph, Node, are_parts }
 import ./sweep
 
 pub type Side = left | right
@@ -30,6 +30,15 @@ pub fn Cut.new(graph: Graph) -> Cut {
   }
 
   Cut { sides, order }
+}
+
+// The nodes of each half, in order.
+pub fn Cut.parts(self) -> List<List<Node>> {
+  claim are_parts(result, @sides.size)
+
+  var halves: List<List<Node>> = [[], []]
+  for node, side in @sides { halves[Int(side)].push(node) }
+  halves
 }
 
 fn farthest_from(graph: Graph, node: Node) -> Node {

@@ -2,22 +2,23 @@
 // then doing the same in both halves at once. While they cross, tokens only differ by the half that
 // they belong in, so they can spread over all the ways across and never block each other for good.
 
-import ../planner/graph { Graph, Node }
+import ../planner/graph { Graph, Node, are_parts }
 import ./cut { Cut, Side }
 import ./draft { Draft }
 import ./pockets { Pockets }
 import ./region { Region }
 import ./sweep
 import ./traffic { Count, Traffic }
+import ./workspace { Workspace }
 
 // Pockets are only taken off together after this many passes. An uneven cut is often just bad luck,
 // and an even one that follows it lets several hubs work at once.
 const patience = 8
 
-// Leaves the draft unfinished if it comes to one of its limits.
-pub fn sort(graph: Graph, edit draft: Draft) {
+// Returns the draft, which is unfinished if it came to one of its limits.
+pub fn sort(graph: Graph, take draft: Draft) -> Draft {
   proved require draft.targets.size == graph.node_count()
-  claim draft.targets.size == graph.node_count()
+  claim result.targets.size == graph.node_count()
 
   // The parts get smaller on each pass.
   var parts: List<List<Node>> = [List<Node>.filled_by(graph.node_count(), node => node)]
@@ -25,80 +26,65 @@ pub fn sort(graph: Graph, edit draft: Draft) {
     invariant are_parts(parts, graph.node_count())
 
     for nodes in replace(edit parts, []) {
-      if draft.should_give_up() { return }
+      if draft.should_give_up() { return draft }
       if nodes.all(node => draft.is_settled(node)) { continue }
 
-      region = Region(graph, draft.targets, nodes)
-      cut = Cut(region.graph)
-      if pass >= patience and Pockets.find(region, cut) is some(found) {
-        found.fill(region, nodes, edit draft)
-        for pocket in found.all { parts.push(nodes_at(pocket.nodes, nodes)) }
-        parts.push(nodes_at(found.rest, nodes))
-      } else {
-        cross(region, cut.sides, nodes, edit draft)
-        for side in Side.all { parts.push(nodes_on(side, cut.sides, nodes)) }
-      }
+      var work = Workspace(graph, nodes, take draft)
+      smaller = divide(edit work, pass)
+      parts.append(work.region.in_whole(smaller))
+      draft = work.into_draft()
     }
   }
+
+  draft
 }
 
-spec fn are_parts(parts: [List<Node>], node_count: Int) -> Bool {
-  every nodes in parts {
-    every node in nodes { node < node_count }
+// Divides a region into connected parts, and sends each token to the part that has its target.
+fn divide(edit work: Workspace, pass: Int) -> List<List<Node>> {
+  proved require work.node_count() > 0
+  claim work.is_like(old work) and are_parts(result, work.node_count())
+
+  cut = Cut(work.region.graph)
+  if pass >= patience and Pockets.find(work.region, cut) is some(found) {
+    found.fill(edit work)
+    found.parts()
+  } else {
+    cross(edit work, cut.sides)
+    cut.parts()
   }
 }
 
-fn nodes_on(side: Side, sides: [Side], nodes: [Node]) -> List<Node> {
-  proved require sides.size == nodes.size
-  claim every node in result { nodes.has(node) }
-
-  var found = List<Node>()
-  for at, node in nodes {
-    if sides[at] == side { found.push(node) }
-  }
-
-  found
-}
-
-fn nodes_at(positions: [Node], nodes: [Node]) -> List<Node> {
-  proved require every at in positions { at < nodes.size }
-  claim every node in result { nodes.has(node) }
-
-  positions.sorted().map(at => nodes[at])
-}
-
-// Sends each of the region's tokens to its side. The draft knows the region's node i as `nodes[i]`.
-fn cross(region: Region, sides: [Side], nodes: [Node], edit draft: Draft) {
-  proved require sides.size == region.targets.size, nodes.size == region.targets.size
-  proved require every node in nodes { node < draft.targets.size }
-  claim draft.targets.size == old draft.targets.size
+// Sends each of the region's tokens to its side.
+fn cross(edit work: Workspace, sides: [Side]) {
+  proved require sides.size == work.node_count()
+  claim work.is_like(old work)
   claim terminates
   claim never panics
 
-  from_cut = nearest_to_cut(region.graph, sides)
-  var wishes = wanted_sides(region, sides, from_cut)
+  from_cut = nearest_to_cut(work.region.graph, sides)
+  var wishes = wanted_sides(work.region, sides, from_cut)
   sources = from_cut.filter(node => sides[node] == :left and wishes[node] == :right)
   is_sink = List.filled_by(sides.size, node => sides[node] == :right and wishes[node] == :left)
-  var hops = traffic.find_paths(region.graph, sources, is_sink)
+  var hops = traffic.find_paths(work.region.graph, sources, is_sink)
 
   var ready = Heap<Hop>()
-  for from, around in region.graph.neighbors {
-    for to in around { offer(edit ready, hops, wishes, draft, nodes, from, to) }
+  for from, around in work.region.graph.neighbors {
+    for to in around { offer(edit ready, hops, wishes, work, from, to) }
   }
 
-  while not draft.should_give_up() and ready.pop(comes_first) is some(Hop { from, to, .. }) {
-    invariant are_hops_among(ready.items(), nodes.size)
+  while not work.should_give_up() and ready.pop(comes_first) is some(Hop { from, to, .. }) {
+    invariant are_hops_among(ready.items(), work.node_count())
     decreases (traffic.total(hops), ready.size)
 
     if not (can_pass(wishes, from, to) and traffic.use_hop(edit hops, from, to)) { continue }
     wishes.swap(from, to)
-    draft.swap(nodes[from], nodes[to])
-    for behind in region.graph.neighbors[from] {
-      offer(edit ready, hops, wishes, draft, nodes, behind, from)
+    work.swap(from, to)
+    for behind in work.region.graph.neighbors[from] {
+      offer(edit ready, hops, wishes, work, behind, from)
     }
 
-    for ahead in region.graph.neighbors[to] {
-      offer(edit ready, hops, wishes, draft, nodes, to, ahead)
+    for ahead in work.region.graph.neighbors[to] {
+      offer(edit ready, hops, wishes, work, to, ahead)
     }
   }
 }
@@ -148,18 +134,15 @@ fn offer(
   edit ready: Heap<Hop>,
   hops: Traffic,
   wishes: [Side],
-  draft: Draft,
-  nodes: [Node],
+  work: Workspace,
   from: Node,
   to: Node,
 ) {
-  proved require wishes.size == nodes.size, from < nodes.size, to < nodes.size
-  proved require every node in nodes { node < draft.targets.size }
-  proved require are_hops_among(ready.items(), nodes.size)
-  claim are_hops_among(ready.items(), nodes.size)
+  proved require wishes.size == work.node_count(), from < wishes.size, to < wishes.size
+  proved require are_hops_among(ready.items(), wishes.size)
+  claim are_hops_among(ready.items(), wishes.size)
 
   if can_pass(wishes, from, to) and hops.get((from, to)) is some(backlog) and backlog > 0 {
-    round = draft.timeline.earliest(nodes[from], nodes[to])
-    ready.push(Hop { round, backlog, from, to }, comes_first)
+    ready.push(Hop { round: work.earliest(from, to), backlog, from, to }, comes_first)
   }
 }

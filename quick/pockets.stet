@@ -2,24 +2,24 @@
 // leaf or a small rack. Cutting again for each such pocket would take quadratic time, so this takes
 // them all off at once. Their tokens have to pass the hub one by one anyway.
 
-import ../planner/graph { Graph, Node }
+import ../planner/graph { Graph, Node, are_parts }
 import ../planner/pieces
 import ./contents { Contents }
 import ./cut { Cut, Side }
-import ./draft { Draft }
 import ./region { Region }
 import ./tree { Tree }
+import ./workspace { Workspace }
 
 // A pocket is small enough for the region to hold this many, and it takes as many to be worth
 // giving up the cut, whose tokens can share out the ways across.
 const many = 8
 
 // A connected group of nodes, and a node outside it by which it hangs on the rest.
-pub type Pocket { pub readonly nodes: List<Node>, gate: Node }
+type Pocket { nodes: List<Node>, gate: Node }
 
 pub type Pockets {
-  pub readonly all: List<Pocket>,
-  pub readonly rest: List<Node>,  // The nodes that are in no pocket, which stay connected.
+  all: List<Pocket>,
+  rest: List<Node>,  // The nodes that are in no pocket, which stay connected.
   pocket_of: List<Size?>,
   tree: Tree,
 }
@@ -80,23 +80,27 @@ fn stem_of(graph: Graph, cut: Cut) -> List<Node>? {
 // The connected pieces that these nodes make by themselves.
 fn pieces_among(region: Region, nodes: [Node]) -> List<List<Node>> {
   proved require every node in nodes { node < region.targets.size }
-  claim every piece in result {
-    every node in piece { node < region.targets.size }
-  }
+  claim are_parts(result, region.targets.size)
 
-  labels = pieces.label_pieces(Region(region.graph, region.targets, nodes).graph)
-  pieces.nodes_by_label(labels).map((_, piece) => piece.map(at => nodes[at]))
+  among = Region(region.graph, region.targets, nodes)
+  among.in_whole(pieces.nodes_by_label(pieces.label_pieces(among.graph)).values())
 }
 
-// Sends each pocket its own tokens. The draft knows the region's node i as `nodes[i]`.
-pub fn Pockets.fill(self, region: Region, nodes: [Node], edit draft: Draft) {
-  proved require @pocket_of.size == region.targets.size, nodes.size == region.targets.size
-  proved require every node in nodes { node < draft.targets.size }
-  claim draft.targets.size == old draft.targets.size
+// The nodes of each pocket and then the rest, each in order.
+pub fn Pockets.parts(self) -> List<List<Node>> {
+  claim are_parts(result, @pocket_of.size)
+
+  @all.map(pocket => pocket.nodes.sorted()) + [@rest.sorted()]
+}
+
+// Sends each pocket its own tokens.
+pub fn Pockets.fill(self, edit work: Workspace) {
+  proved require @pocket_of.size == work.node_count()
+  claim work.is_like(old work)
 
   // A token that a pocket gives up is left on its gate, so that token's pocket goes next, which
   // saves the hub a swap. Those chains are longest if they begin with the tokens outside.
-  var contents = Contents(region.targets), is_filled = List.filled(@all.size, false)
+  var contents = Contents(work.region.targets), is_filled = List.filled(@all.size, false)
   heads = @rest.filter_map(node => @pocket_of[contents.homes[node]])
   for first in heads + List<Size>.filled_by(@all.size, id => id) {
     var id: Size = first
@@ -105,8 +109,8 @@ pub fn Pockets.fill(self, region: Region, nodes: [Node], edit draft: Draft) {
 
       is_filled[id] = true
       for (source, sink) in @trips(id, contents) {
-        if draft.should_give_up() { return }
-        @send(id, @tree.path(source, sink), edit contents, nodes, edit draft)
+        if work.should_give_up() { return }
+        @send(id, @tree.path(source, sink), edit contents, edit work)
       }
 
       id = @pocket_of[contents.homes[@all[id].gate]] else break
@@ -135,25 +139,18 @@ fn Pockets.trips(self, id: Size, contents: Contents) -> List<(Node, Node)> {
 
 // Moves each of a pocket's tokens on the path up to where the next one was, and the last to its
 // end.
-fn Pockets.send(
-  self,
-  id: Size,
-  path: [Node],
-  edit contents: Contents,
-  nodes: [Node],
-  edit draft: Draft,
-) {
-  proved require contents.homes.size == @pocket_of.size, nodes.size == @pocket_of.size
-  proved require every node in path { node < nodes.size }
-  proved require every node in nodes { node < draft.targets.size }
-  claim draft.targets.size == old draft.targets.size and contents.homes.size == nodes.size
+fn Pockets.send(self, id: Size, path: [Node], edit contents: Contents, edit work: Workspace) {
+  spec count = @pocket_of.size
+  proved require contents.homes.size == count, work.node_count() == count
+  proved require every node in path { node < count }
+  claim work.is_like(old work) and contents.homes.size == count
 
   var gap = path.size - 1
   for from in reverse 0..path.size - 1 {
     if @pocket_of[contents.homes[path[from]]] != id { continue }
     for at in from..gap {
       contents.swap(path[at], path[at + 1])
-      draft.swap(nodes[path[at]], nodes[path[at + 1]])
+      work.swap(path[at], path[at + 1])
     }
 
     gap = from

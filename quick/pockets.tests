@@ -1,4 +1,5 @@
 import ../terms { Edge }
+import ./draft { Draft }
 
 // Node 0 is joined to all the others, and 1, 2 and 3 form a line.
 fn star(take targets: List<Node?>) -> Region {
@@ -10,7 +11,7 @@ fn pockets_of(region: Region) -> Pockets? { Pockets.find(region, Cut(region.grap
 
 test "many small pieces come off a hub together, and a large one stays with it" {
   expect pockets_of(star(List<Node?>.filled(13, none))) is some(found)
-    and found.all.flat_map(pocket => pocket.nodes) == [4, 5, 6, 7, 8, 9, 10, 11, 12]
+    and found.parts() == [[4], [5], [6], [7], [8], [9], [10], [11], [12], [0, 1, 2, 3]]
     and found.rest == [0, 1, 2, 3]
 
   expect pockets_of(star(List<Node?>.filled(11, none))) is none
@@ -22,8 +23,9 @@ test "a cycle of tokens through the pockets costs the hub one swap for each, whi
     if 4 <= node < 12 { 4 + (node + step - 4) % 8 } else { node }
   }))
 
-  var draft = Draft(region.targets, 100, 100)
+  var work = Workspace(region.graph, region.nodes, Draft(region.targets, 100, 100))
   found = pockets_of(region) else panic("the star has pockets")
-  found.fill(region, List<Node>.filled_by(13, node => node), edit draft)
+  found.fill(edit work)
+  draft = work.into_draft()
   expect draft.is_done() and draft.swaps.size == 8 + 1
 }

@@ -74,7 +74,7 @@ fn quickest(graph: Graph, targets: [Node?], take piece: Piece) -> List<Swap> {
   for method in methods_for(region.graph) {
     draft = attempt(method, region, piece.rounds, max_swaps)
     if draft.is_done() and not draft.is_late() {
-      piece.swaps = draft.swaps.map(((a, b)) => (Int(piece.nodes[a]), Int(piece.nodes[b])))
+      piece.swaps = draft.swaps.map(((a, b)) => (Int(region.nodes[a]), Int(region.nodes[b])))
       piece.rounds = draft.rounds
     }
   }
@@ -90,10 +90,10 @@ fn attempt(method: Method, region: Region, rounds_to_beat: Size, max_swaps: i128
     :sort_clique => clique.sort(edit draft)
     :sort_line => line.sort(region.graph, edit draft)
     :sort_grid => if Grid.find(region.graph) is some(found) { found.sort(edit draft) }
-    :halve => halving.sort(region.graph, edit draft)
+    :halve => draft = halving.sort(region.graph, draft)
     :overtake => {
       overtaking.advance(region.graph, edit draft)
-      halving.sort(region.graph, edit draft)
+      draft = halving.sort(region.graph, draft)
     }
   }
 
