@@ -2,7 +2,7 @@
 // same row or belong in the same row. That's an edge coloring of a bipartite graph, and the method
 // is the one in the proof of König's theorem.
 
-import ./draft { are_places }
+import ./draft { are_below, are_places }
 
 type Trip { start_column: Size, target_row: Size }
 
@@ -23,11 +23,7 @@ spec fn are_trips(leaving: [List<Trip?>], height: Int, width: Int) -> Bool {
 }
 
 spec fn are_rows(arriving: [List<Size?>], height: Int, width: Int) -> Bool {
-  arriving.size == height and every row in arriving {
-    row.size == width and every slot in row {
-      if slot is some(from) { from < height }
-    }
-  }
+  arriving.size == height and every row in arriving { row.size == width and are_below(row, height) }
 }
 
 pub fn Columns.new(height: Size, width: Size) -> Columns {

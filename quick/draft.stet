@@ -15,12 +15,15 @@ pub type Draft {
   claim are_places(@targets) and are_in_range(@targets.size, @swaps)
   claim @timeline.fits(@targets.size, @swaps.size)
 
-// Each item names a position in this same list, or nothing.
-pub spec fn are_places(places: [Size?]) -> Bool {
-  every place in places {
-    if place is some(at) { at < places.size }
+// Each item is a number below `count`, or nothing.
+pub spec fn are_below(slots: [Size?], count: Int) -> Bool {
+  every slot in slots {
+    if slot is some(number) { number < count }
   }
 }
+
+// Each item names a position in this same list, or nothing.
+pub spec fn are_places(places: [Size?]) -> Bool { are_below(places, places.size) }
 
 pub fn Draft.new(take targets: List<Node?>, rounds_to_beat: Size, max_swaps: i128) -> Draft {
   proved require are_places(targets)

@@ -6,6 +6,7 @@ import ../planner/graph { Graph, Node, are_parts }
 import ../planner/pieces
 import ./contents { Contents }
 import ./cut { Cut, Side }
+import ./draft { are_below }
 import ./region { Region }
 import ./tree { Tree }
 import ./workspace { Workspace }
@@ -29,12 +30,6 @@ pub type Pockets {
 spec fn are_among(pockets: [Pocket], node_count: Int) -> Bool {
   every pocket in pockets {
     pocket.gate < node_count and every node in pocket.nodes { node < node_count }
-  }
-}
-
-spec fn are_below(ids: [Size?], count: Int) -> Bool {
-  every slot in ids {
-    if slot is some(id) { id < count }
   }
 }
 
