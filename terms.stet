@@ -56,8 +56,9 @@ pub spec fn is_valid_cap(cap: Int?) -> Bool {
   if cap is some(most) { most >= 1 } else { true }
 }
 
-pub spec fn is_well_formed(node_count: Int, edges: [Edge], tokens: [Token]) -> Bool {
-  are_in_range(node_count, edges) and have_own_places(node_count, tokens)
+// The request has no fault, unless it's that a target is out of reach.
+pub spec fn is_well_formed(node_count: Int, edges: [Edge], tokens: [Token], cap: Int?) -> Bool {
+  is_valid_cap(cap) and are_in_range(node_count, edges) and have_own_places(node_count, tokens)
 }
 
 // These are two different nodes, and an edge joins them.
@@ -117,33 +118,35 @@ pub spec fn can_all_arrive(edges: [Edge], tokens: [Token]) -> Bool {
   every token in tokens { are_connected(edges, token.start, token.target) }
 }
 
-// The request has this fault, and none that comes before it. Edges come first and then tokens, each
-// in the order given, and an unreachable target comes last. So only one refusal fits a request.
+// The request has this fault, and none that comes before it. The cap comes first, then edges and
+// then tokens, each in the order given, and an unreachable target comes last. So only one refusal
+// fits a request.
 pub spec fn is_first_fault(
   node_count: Int,
   edges: [Edge],
   tokens: [Token],
+  cap: Int?,
   refusal: Refusal,
 ) -> Bool {
   match refusal {
-    :cap_below_one => false  // The cap is judged before all of these, by `is_valid_cap`.
+    :cap_below_one => not is_valid_cap(cap)
     :edge_off_graph(index) => edges.get(index) is some(edge)
-      and are_in_range(node_count, edges[..index])
+      and is_well_formed(node_count, edges[..index], [], cap)
       and not are_in_range(node_count, [edge])
     :token_off_graph(id) => tokens.get(id) is some(token)
-      and is_well_formed(node_count, edges, tokens[..id])
+      and is_well_formed(node_count, edges, tokens[..id], cap)
       and not is_on_graph(node_count, token)
     :shared_start(first, second) => 0 <= first < second < tokens.size
-      and is_well_formed(node_count, edges, tokens[..second])
+      and is_well_formed(node_count, edges, tokens[..second], cap)
       and is_on_graph(node_count, tokens[second])
       and tokens[first].start == tokens[second].start
     :shared_target(first, second) => 0 <= first < second < tokens.size
-      and is_well_formed(node_count, edges, tokens[..second])
+      and is_well_formed(node_count, edges, tokens[..second], cap)
       and is_on_graph(node_count, tokens[second])
       and (every id in 0..second { tokens[id].start != tokens[second].start })
       and tokens[first].target == tokens[second].target
     :unreachable(id) => tokens.get(id) is some(token)
-      and is_well_formed(node_count, edges, tokens)
+      and is_well_formed(node_count, edges, tokens, cap)
       and can_all_arrive(edges, tokens[..id])
       and not are_connected(edges, token.start, token.target)
   }

@@ -14,9 +14,9 @@ import ./planner/solver
 import ./quick/check
 import ./quick/proposal
 import ./terms {
-  all_move_tokens, are_connected, are_distances, bring_home, can_all_arrive, can_run_together,
-  do_the_job, in_order, is_first_fault, is_longest, is_valid_cap, is_well_formed, keep_to,
-  none_can_run_sooner, none_wait_needlessly, swaps_on, use_edges,
+  all_move_tokens, are_distances, bring_home, can_all_arrive, can_run_together, do_the_job,
+  in_order, is_first_fault, is_longest, is_well_formed, keep_to, none_can_run_sooner,
+  none_wait_needlessly, swaps_on, use_edges,
 }
 
 pub type Edge = terms.Edge
@@ -114,20 +114,13 @@ pub fn plan(node_count: Size, edges: [Edge], tokens: [Token], cap: Int? = none) 
   }
 
   // A well-formed request is refused as unreachable exactly when some token's target lies in a
-  // different piece, and otherwise gets a plan. The refusal names such a token.
-  spec well_formed = is_valid_cap(cap) and is_well_formed(node_count, edges, tokens)
+  // different piece, and otherwise gets a plan.
+  spec well_formed = is_well_formed(node_count, edges, tokens, cap)
   claim succeeds == (well_formed and can_all_arrive(edges, tokens))
   claim (fails :unreachable(_)) == (well_formed and not can_all_arrive(edges, tokens))
-  claim if fails :unreachable(id) {
-    tokens.get(id) is some(token) and not are_connected(edges, token.start, token.target)
-  }
 
-  // A refusal names a fault that the request really has, and of several it names the first. A cap
-  // below 1 comes before any other.
-  claim (fails :cap_below_one) == not is_valid_cap(cap)
-  claim if is_valid_cap(cap) and fails refusal {
-    is_first_fault(node_count, edges, tokens, refusal)
-  }
+  // A refusal names a fault that the request really has, and of several it names the first.
+  claim if fails refusal { is_first_fault(node_count, edges, tokens, cap, refusal) }
 
   // A refusal comes before any search for a token's paths, which is where the time and memory go.
   claim if fails { Search.shortest_paths never called }
@@ -136,8 +129,7 @@ pub fn plan(node_count: Size, edges: [Edge], tokens: [Token], cap: Int? = none) 
   claim terminates
   claim never panics
 
-  if cap is some(most) and most < 1 { fail :cap_below_one }
-  request.check(node_count, edges, tokens)
+  request.check(node_count, edges, tokens, cap)
   graph = Graph(node_count, edges)
   pieces.check(graph, tokens)
 
@@ -215,13 +207,10 @@ pub fn quick_plan(node_count: Size, edges: [Edge], tokens: [Token], cap: Int? = 
   claim if succeeds and cap is none { none_can_run_sooner(result.rounds) }
   claim if succeeds and cap is some(most) { none_wait_needlessly(result.rounds, most) }
 
-  spec well_formed = is_valid_cap(cap) and is_well_formed(node_count, edges, tokens)
+  spec well_formed = is_well_formed(node_count, edges, tokens, cap)
   claim succeeds == (well_formed and can_all_arrive(edges, tokens))
   claim (fails :unreachable(_)) == (well_formed and not can_all_arrive(edges, tokens))
-  claim (fails :cap_below_one) == not is_valid_cap(cap)
-  claim if is_valid_cap(cap) and fails refusal {
-    is_first_fault(node_count, edges, tokens, refusal)
-  }
+  claim if fails refusal { is_first_fault(node_count, edges, tokens, cap, refusal) }
 
   claim if fails { Search.shortest_paths never called }
   claim terminates

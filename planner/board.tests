@@ -3,7 +3,7 @@ import ./request
 
 fn board_of(edges: [(Int, Int)], trips: [(Int, Int)]) -> Board {
   tokens = trips.map(((start, target)) => Token { start, target })
-  request.check(3, edges, tokens)
+  request.check(3, edges, tokens, none)
   graph = Graph(3, edges)
   pieces.check(graph, tokens)
   Board(graph, tokens)

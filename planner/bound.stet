@@ -30,7 +30,7 @@ pub proof fn swaps_cover_the_distance(
   distances: [Int],
   swaps: [Swap],
 ) {
-  require is_well_formed(node_count, edges, tokens), are_distances(edges, tokens, distances)
+  require is_well_formed(node_count, edges, tokens, none), are_distances(edges, tokens, distances)
   require use_edges(swaps, edges), bring_home(swaps, tokens)
   claim distances.sum() <= 2 * swaps.size
 
@@ -108,7 +108,7 @@ pub proof fn rounds_cover_each_distance(
   distances: [Int],
   rounds: [List<Swap>],
 ) {
-  require is_well_formed(node_count, edges, tokens)
+  require is_well_formed(node_count, edges, tokens, none)
   require are_distances(edges, tokens, distances), do_the_job(rounds, edges, tokens)
   claim every distance in distances { distance <= rounds.size }
 
@@ -161,7 +161,7 @@ pub proof fn capped_rounds_cover_the_distance(
   rounds: [List<Swap>],
   cap: Int,
 ) {
-  require is_well_formed(node_count, edges, tokens), are_distances(edges, tokens, distances)
+  require is_well_formed(node_count, edges, tokens, none), are_distances(edges, tokens, distances)
   require do_the_job(rounds, edges, tokens), cap >= 1, every round in rounds { round.size <= cap }
   claim ((distances.sum() + 1) / 2).ceil_div(cap) <= rounds.size
 

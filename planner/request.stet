@@ -2,11 +2,12 @@
 
 import ../terms { Edge, Refusal, Token, have_own_places, is_first_fault, is_well_formed }
 
-pub fn check(node_count: Size, edges: [Edge], tokens: [Token]) fails Refusal {
-  claim succeeds == is_well_formed(node_count, edges, tokens)
-  claim if fails refusal { is_first_fault(node_count, edges, tokens, refusal) }
+pub fn check(node_count: Size, edges: [Edge], tokens: [Token], cap: Int?) fails Refusal {
+  claim succeeds == is_well_formed(node_count, edges, tokens, cap)
+  claim if fails refusal { is_first_fault(node_count, edges, tokens, cap, refusal) }
   claim never fails :unreachable(_)
 
+  if cap is some(most) and most < 1 { fail :cap_below_one }
   for index, (a, b) in edges {
     if not (0 <= a < node_count and 0 <= b < node_count) { fail :edge_off_graph(index) }
   }
@@ -16,7 +17,7 @@ pub fn check(node_count: Size, edges: [Edge], tokens: [Token]) fails Refusal {
 
 fn check_tokens(node_count: Size, tokens: [Token]) fails Refusal {
   claim succeeds == have_own_places(node_count, tokens)
-  claim if fails refusal { is_first_fault(node_count, [], tokens, refusal) }
+  claim if fails refusal { is_first_fault(node_count, [], tokens, none, refusal) }
   claim never fails :unreachable(_)
 
   var by_start = Map<Int, Size>(), by_target = Map<Int, Size>()

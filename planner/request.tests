@@ -1,21 +1,26 @@
 fn token(start: Int, target: Int) -> Token { Token { start, target } }
 
 test "empty requests, loops and repeated edges are well formed" {
-  check(0, [], [])
-  check(2, [(0, 0), (0, 1), (1, 0)], [token(0, 1), token(1, 0)])
+  check(0, [], [], none)
+  check(2, [(0, 0), (0, 1), (1, 0)], [token(0, 1), token(1, 0)], none)
+}
+
+test "a cap has to allow a swap" {
+  check(0, [], [], each(1, Int.max_value()))
+  expect check(0, [], [], each(0, Int.min_value())) fails :cap_below_one
 }
 
 test "a node outside the graph is refused wherever it's named" {
   node = each(-1, 3, Int.min_value(), Int.max_value())
-  expect check(3, [(0, 1), (node, 1)], []) fails :edge_off_graph(1)
-  expect check(3, [(1, node)], []) fails :edge_off_graph(0)
-  expect check(3, [], [token(0, 0), token(node, 1)]) fails :token_off_graph(1)
-  expect check(3, [], [token(1, node)]) fails :token_off_graph(0)
+  expect check(3, [(0, 1), (node, 1)], [], none) fails :edge_off_graph(1)
+  expect check(3, [(1, node)], [], none) fails :edge_off_graph(0)
+  expect check(3, [], [token(0, 0), token(node, 1)], none) fails :token_off_graph(1)
+  expect check(3, [], [token(1, node)], none) fails :token_off_graph(0)
 }
 
 test "tokens can't share a start or a target" {
-  expect check(3, [], [token(0, 0), token(1, 1), token(0, 2)]) fails :shared_start(0, 2)
-  expect check(3, [], [token(0, 0), token(1, 1), token(2, 1)]) fails :shared_target(1, 2)
+  expect check(3, [], [token(0, 0), token(1, 1), token(0, 2)], none) fails :shared_start(0, 2)
+  expect check(3, [], [token(0, 0), token(1, 1), token(2, 1)], none) fails :shared_target(1, 2)
 }
 
 test "a refusal says what to mend" {
