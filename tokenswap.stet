@@ -95,13 +95,18 @@ pub fn plan(node_count: Size, edges: [Edge], tokens: [Token], cap: Int? = none) 
     result.swaps.size <= 2 * result.distances.sum() <= 4 * result.lower_bound
   }
 
-  // With no cap, the lower bound on rounds is the longest distance.
-  claim if succeeds and cap is none { is_longest(result.distances, result.lower_bound_on_rounds) }
-
-  // With a cap, it's the larger of that and the rounds that `lower_bound` swaps would fill.
-  claim if succeeds and cap is some(most) {
-    result.lower_bound_on_rounds
-      == max(result.distances.max() else 0, (result.lower_bound + most - 1) / most)
+  // The lower bound on rounds is the longest distance. With a cap, it's the larger of that and the
+  // rounds that `lower_bound` swaps would fill.
+  claim if succeeds {
+    any longest: Int {
+      is_longest(result.distances, longest)
+        and result.lower_bound_on_rounds
+          == if cap is some(most) {
+            max(longest, (result.lower_bound + most - 1) / most)
+          } else {
+            longest
+          }
+    }
   }
 
   // No rounds that keep to the cap can do the job in fewer.
@@ -135,27 +140,7 @@ pub fn plan(node_count: Size, edges: [Edge], tokens: [Token], cap: Int? = none) 
 
   var board = Board(graph, tokens)
   distances = board.routes.map(route => Int(route.hops()))
-  prove every other: List<Swap> {
-    if use_edges(other, edges) and bring_home(other, tokens) { distances.sum() <= 2 * other.size }
-  } by {
-    bound.swaps_cover_the_distance(node_count, edges, tokens, distances, other)
-  }
-
-  prove every other: List<List<Swap>> {
-    if do_the_job(other, edges, tokens) {
-      every distance in distances { distance <= other.size }
-    }
-  } by {
-    bound.rounds_cover_each_distance(node_count, edges, tokens, distances, other)
-  }
-
-  prove every other: List<List<Swap>> {
-    if cap is some(most) and do_the_job(other, edges, tokens) and keep_to(other, cap) {
-      ((distances.sum() + 1) / 2).ceil_div(most) <= other.size
-    }
-  } by {
-    bound.capped_rounds_cover_the_distance(node_count, edges, tokens, distances, other, cap else 1)
-  }
+  proof bound.cannot_be_beaten(node_count, edges, tokens, cap, distances)
 
   solver.solve(edit board)
   swaps = board.placement.swaps

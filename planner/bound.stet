@@ -2,7 +2,7 @@
 
 import ../terms {
   Edge, Swap, Token, after_swaps, are_distances, are_in_range, bring_home, can_run_together,
-  do_the_job, have_own_places, in_order, is_edge, is_valid_cap, is_well_formed, is_within,
+  do_the_job, have_own_places, in_order, is_edge, is_valid_cap, is_well_formed, is_within, keep_to,
   use_edges,
 }
 import ./lemmas { distance_is_least, more_hops_suffice, one_more_hop }
@@ -23,7 +23,39 @@ pub fn lower_bound_on_rounds(distances: [Int], cap: Int?) -> Int {
   if cap is some(most) { max(longest, lower_bound(distances).ceil_div(most)) } else { longest }
 }
 
-pub proof fn swaps_cover_the_distance(
+// Whatever does the job has at least as many swaps and rounds as those two bounds.
+pub proof fn cannot_be_beaten(
+  node_count: Size,
+  edges: [Edge],
+  tokens: [Token],
+  cap: Int?,
+  distances: [Int],
+) {
+  require is_well_formed(node_count, edges, tokens, cap), are_distances(edges, tokens, distances)
+  claim every swaps: List<Swap> {
+    if use_edges(swaps, edges) and bring_home(swaps, tokens) { distances.sum() <= 2 * swaps.size }
+  } by {
+    swaps_cover_the_distance(node_count, edges, tokens, distances, swaps)
+  }
+
+  claim every rounds: List<List<Swap>> {
+    if do_the_job(rounds, edges, tokens) {
+      every distance in distances { distance <= rounds.size }
+    }
+  } by {
+    rounds_cover_each_distance(node_count, edges, tokens, distances, rounds)
+  }
+
+  claim every rounds: List<List<Swap>> {
+    if cap is some(most) and do_the_job(rounds, edges, tokens) and keep_to(rounds, cap) {
+      ((distances.sum() + 1) / 2).ceil_div(most) <= rounds.size
+    }
+  } by {
+    capped_rounds_cover_the_distance(node_count, edges, tokens, distances, rounds, cap else 1)
+  }
+}
+
+proof fn swaps_cover_the_distance(
   node_count: Size,
   edges: [Edge],
   tokens: [Token],
@@ -101,7 +133,7 @@ proof fn tokens_never_meet(node_count: Int, tokens: [Token], swaps: [Swap], node
 }
 
 // A round moves a token by one hop at most.
-pub proof fn rounds_cover_each_distance(
+proof fn rounds_cover_each_distance(
   node_count: Size,
   edges: [Edge],
   tokens: [Token],
@@ -153,7 +185,7 @@ proof fn one_swap_in_a_round(before: [Swap], round: [Swap], start: Int) {
 }
 
 // The rounds need room for as many swaps as the lower bound.
-pub proof fn capped_rounds_cover_the_distance(
+proof fn capped_rounds_cover_the_distance(
   node_count: Size,
   edges: [Edge],
   tokens: [Token],
