@@ -2,6 +2,7 @@
 
 import random
 import ../planner/rounds
+import ../samples/requests { any_tree, laid_on, shuffled_nodes, span, spokes }
 import ../terms { Edge }
 import ./check
 
@@ -9,7 +10,7 @@ type NodeCount = Int where 1 <= it <= 40
 
 test "halving and overtaking each finish any connected graph" (node_count: NodeCount, seed: u64) {
   var rng = random.new(seed)
-  var edges: List<Edge> = List.filled_by(node_count - 1, node => (node + 1, rng.below(node + 1)))
+  var edges = any_tree(node_count, edit rng)
   for _ in 0..rng.below(1 << rng.below(9)) {
     edges.push((rng.below(node_count), rng.below(node_count)))
   }
@@ -26,9 +27,8 @@ test "they also finish graphs where most nodes hang on a few hubs" (seed: u64) {
     if rng.chance(doubled) { edges.push((node, rng.below(hub_count))) }
   }
 
-  var names = List.filled_by(node_count, node => Int(node))
-  rng.shuffle(edit names)
-  expect_finished(node_count, edges.map(((a, b)) => (names[a], names[b])), edit rng)
+  names = shuffled_nodes(node_count, edit rng)
+  expect_finished(node_count, laid_on(edges, names), edit rng)
 }
 
 // Tries both methods on a shuffle, which may leave some nodes empty.
@@ -62,9 +62,9 @@ test "halving gives up in the middle of a crossing once it's late" {
 }
 
 test "halving keeps to its limit on swaps while it fills pockets" {
-  spokes: List<Edge> = List.filled_by(99, leaf => (0, leaf + 1))
+  edges = spokes(0, span(1, 100))
   targets = List<Node?>.filled_by(100, node => (node + 1) % 100)
-  star = Region(Graph(100, spokes), targets, List<Node>.filled_by(100, node => node))
+  star = Region(Graph(100, edges), targets, List<Node>.filled_by(100, node => node))
   draft = attempt(:halve, star, 1000, 50)
   expect draft.swaps.size == 50 and not draft.is_done()
 }

@@ -2,8 +2,8 @@
 
 import random
 import tokenswap { Edge, Plan, Token }
+import ../samples/requests { any_pieces, grid, line, reversal, tokens_to }
 import ./model
-import ./requests { line, rectangle, reversal, span, tokens_to }
 
 pub type Kind = ordinary | quick
 
@@ -120,7 +120,7 @@ test "a cap below 1 is refused before any other fault" {
 }
 
 test "a quick plan gives up its extra swaps only under a cap that makes them slower" {
-  edges = rectangle(2, 3)
+  edges = grid(2, 3)
   tokens = tokens_to([4, 1, 2, 5, 3, 0])
   ordinary = tokenswap.plan(6, edges, tokens)
   quick = tokenswap.quick_plan(6, edges, tokens)
@@ -138,15 +138,8 @@ test "a quick plan gives up its extra swaps only under a cap that makes them slo
 type NodeCount = Int where 1 <= it <= 20
 
 test "any graph in any number of pieces, under any cap" (node_count: NodeCount, seed: u64) {
-  var rng = random.new(seed), targets = span(0, node_count)
-  edges =
-    List.filled_by(rng.below(3 * node_count), _ => (rng.below(node_count), rng.below(node_count)))
-  for _ in 0..rng.below(1000) {
-    if rng.choice(edges) is some((a, b)) { targets.swap(a, b) }
-  }
-
-  share = [0.5, 0.9, 1.0][rng.below(3)]
-  tokens = tokens_to(targets).filter(_ => rng.chance(share))
+  var rng = random.new(seed)
+  (edges, tokens) = any_pieces(node_count, edit rng)
   cap = 1 + rng.below(node_count / 2 + 1)
   for kind in Kind.all { _ = kind.checked(node_count, edges, tokens, cap) }
 }

@@ -1,7 +1,7 @@
 // The spec's rules, checked in the plainest way and with none of the package's code.
 
 import tokenswap { Edge, Plan, Swap, Token }
-import ./requests { span }
+import ../samples/requests { span }
 
 pub fn expect_valid(node_count: Size, edges: [Edge], tokens: [Token], plan: Plan) {
   expect_job_done(node_count, edges, tokens, plan)

@@ -1,7 +1,9 @@
 import random
 import tokenswap { Edge, Token }
+import ../samples/requests {
+  any_edges, any_tree, line, ring, shuffled_nodes, span, tokens_to, turn,
+}
 import ./model
-import ./requests { line, shuffled_nodes, tokens_to }
 
 fn expect_right_answer(node_count: Size, edges: [Edge], tokens: [Token]) {
   if tokens.find_where(token => model.distance(edges, token) is none) is some(id) {
@@ -36,9 +38,9 @@ test "a malformed request is refused as that, even if it's unreachable too" {
 }
 
 test "trails too long to drop, on a line and round a ring" {
-  edges = line(40) + if each(true, false) { [(39, 0)] } else { List<Edge>() }
+  edges = if each(true, false) { ring(40) } else { line(40) }
   shift = each(1, 3, 39)
-  expect_right_answer(40, edges, tokens_to(List.filled_by(40, node => (node + shift) % 40)))
+  expect_right_answer(40, edges, turn(span(0, 40), shift))
 }
 
 test "swaps in different places share a round" {
@@ -82,8 +84,8 @@ test "any graph, with loops, repeated edges and empty nodes" (
   is_full: Bool,
 ) {
   var rng = random.new(seed)
-  edges =
-    List.filled_by(rng.below(4 * node_count), _ => (rng.below(node_count), rng.below(node_count)))
+  edge_count = rng.below(4 * node_count)
+  edges = any_edges(node_count, edge_count, edit rng)
   var tokens = tokens_to(shuffled_nodes(node_count, edit rng))
   rng.shuffle(edit tokens)
   if not is_full { tokens.truncate(rng.below(node_count)) }
@@ -92,7 +94,7 @@ test "any graph, with loops, repeated edges and empty nodes" (
 
 test "any tree, where tokens can't go round each other" (node_count: NodeCount, seed: u64) {
   var rng = random.new(seed)
-  edges = List.filled_by(node_count - 1, node => (node + 1, rng.below(node + 1)))
+  edges = any_tree(node_count, edit rng)
   expect_right_answer(node_count, edges, tokens_to(shuffled_nodes(node_count, edit rng)))
 }
 

@@ -2,11 +2,11 @@
 
 import random
 import tokenswap { Edge, Plan, Token }
-import ./model
-import ./requests {
-  any_tokens, clique, cluttered, grid, line, rectangle, renamed, reversal, ring, shuffled_nodes,
-  span, tokens_to,
+import ../samples/requests {
+  any_pieces, any_tokens, clique, cluttered, grid, line, renamed, reversal, ring, shuffled_nodes,
+  span, tokens_to, turn,
 }
+import ./model
 
 // The quick plan, once the model has passed it.
 pub fn checked_plan(node_count: Size, edges: [Edge], tokens: [Token]) -> Plan {
@@ -60,7 +60,8 @@ test "nodes that are all joined take at most two rounds" (node_count: NodeCount,
 
 test "a reversed 30 by 30 grid takes at most 90 rounds, however it's numbered" {
   step = each(1, 371)
-  (edges, tokens) = renamed(grid(30), reversal(900), List.filled_by(900, node => step * node % 900))
+  (edges, tokens) =
+    renamed(grid(30, 30), reversal(900), List.filled_by(900, node => step * node % 900))
   backward = if step == 1 { List<Edge>() } else { edges.map(((a, b)) => (b, a)) }
   plan = checked_plan(900, edges + backward, tokens)
   expect plan.rounds.size <= 90 and plan.lower_bound_on_rounds == 58
@@ -68,7 +69,7 @@ test "a reversed 30 by 30 grid takes at most 90 rounds, however it's numbered" {
 
 test "a reversed 4 by 50 grid takes at most 58 rounds, either way up" {
   height = each(4, 50)
-  plan = checked_plan(200, rectangle(height, 200 / height), reversal(200))
+  plan = checked_plan(200, grid(height, 200 / height), reversal(200))
   expect plan.rounds.size <= 58 and plan.lower_bound_on_rounds == 52
 }
 
@@ -76,7 +77,7 @@ type Side = Int where 1 <= it <= 9
 
 test "any grid takes at most 2a + b rounds" (height: Side, width: Side, seed: u64) {
   limit = 2 * min(height, width) + max(height, width)
-  expect_within(limit, height * width, rectangle(height, width), seed)
+  expect_within(limit, height * width, grid(height, width), seed)
 }
 
 test "each shape keeps to its limit beside the others, and beside a slow piece" (
@@ -89,7 +90,7 @@ test "each shape keeps to its limit beside the others, and beside a slow piece" 
     (size, line(size), size),
     (size, ring(size), size),
     (size, clique(size), 2),
-    (height * 3, rectangle(height, 3), 2 * min(height, 3) + max(height, 3)),
+    (height * 3, grid(height, 3), 2 * min(height, 3) + max(height, 3)),
     (40, star, 60),
   ]
 
@@ -109,8 +110,7 @@ test "each shape keeps to its limit beside the others, and beside a slow piece" 
 }
 
 test "separate pieces work at the same time, and one that's in order is left alone" {
-  turn = tokens_to(span(1, 50) + [0])
-  (joined, turned) = renamed(clique(50), turn, span(20, 70))
+  (joined, turned) = renamed(clique(50), turn(span(0, 50)), span(20, 70))
   edges = line(20) + joined + [(70, 71), (71, 72)]
   var tokens = reversal(20) + turned + [Token { start: 70, target: 70 }]
 
@@ -138,15 +138,8 @@ test "any graph in any number of pieces gets one plan, whatever edges are repeat
   node_count: NodeCount,
   seed: u64,
 ) {
-  var rng = random.new(seed), targets = List.filled_by(node_count, node => Int(node))
-  edges =
-    List.filled_by(rng.below(3 * node_count), _ => (rng.below(node_count), rng.below(node_count)))
-  for _ in 0..rng.below(1000) {
-    if rng.choice(edges) is some((a, b)) { targets.swap(a, b) }
-  }
-
-  share = [0.5, 0.9, 1.0][rng.below(3)]
-  tokens = tokens_to(targets).filter(_ => rng.chance(share))
+  var rng = random.new(seed)
+  (edges, tokens) = any_pieces(node_count, edit rng)
   repeated = edges + cluttered(edges, edit rng)
   expect checked_plan(node_count, edges, tokens)
     == tokenswap.quick_plan(node_count, repeated, tokens)

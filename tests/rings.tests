@@ -2,13 +2,9 @@
 
 import random
 import tokenswap { Edge, Plan, Token }
+import ../samples/requests { cluttered, renamed, ring, span, turn }
 import ./caps { Kind }
 import ./quick { checked_plan }
-import ./requests { cluttered, renamed, ring, span, tokens_to }
-
-fn turn(node_count: Size, steps: Int) -> List<Token> {
-  tokens_to(span(0, node_count).map(node => (node + steps) % node_count))
-}
 
 fn expect_quick_half_turn(node_count: Size, edges: [Edge], tokens: [Token]) {
   expect tokenswap.plan(node_count, edges, tokens).rounds.size < 4 * node_count
@@ -17,40 +13,40 @@ fn expect_quick_half_turn(node_count: Size, edges: [Edge], tokens: [Token]) {
 
 test "half a turn is quick with one pair of tokens listed out of order" {
   (node_count, first) = each((60, 48), (1000, 750), (2000, 1500))
-  var tokens = turn(node_count, node_count / 2)
+  var tokens = turn(span(0, node_count), node_count / 2)
   tokens.swap(first, first + 1)
   expect_quick_half_turn(node_count, ring(node_count), tokens)
 }
 
 test "half a turn is quick with its tokens listed round the ring from the middle" {
   (node_count, first) = each((40, 19), (1000, 499))
-  tokens = turn(node_count, node_count / 2)
+  tokens = turn(span(0, node_count), node_count / 2)
   expect_quick_half_turn(node_count, ring(node_count), tokens[first..] + tokens[..first])
 }
 
 test "half a turn is quick when two nodes trade names" {
   var names = span(0, 1000)
   names.swap(750, 751)
-  (edges, tokens) = renamed(ring(1000), turn(1000, 500), names)
+  (edges, tokens) = renamed(ring(1000), turn(span(0, 1000), 500), names)
   expect_quick_half_turn(1000, edges, tokens.sorted_by(token => token.start))
 }
 
 test "two rings make their half turns at the same time" {
-  (edges, tokens) = renamed(ring(8), turn(8, 4), span(6, 14))
-  plan = each(Kind.all).plan(14, ring(6) + edges, turn(6, 3) + tokens, none)
+  (edges, tokens) = renamed(ring(8), turn(span(0, 8), 4), span(6, 14))
+  plan = each(Kind.all).plan(14, ring(6) + edges, turn(span(0, 6), 3) + tokens, none)
   expect plan.swaps.size == 25 and plan.rounds.size == 4
   expect plan.lower_bound == 25 and plan.lower_bound_on_rounds == 4
 }
 
 test "half a turn of a ring of 8 takes the fewest rounds that its cap allows" {
   (cap, rounds) = each((4, 4), (3, 6), (2, 8))
-  plan = each(Kind.all).checked(8, ring(8), turn(8, 4), cap)
+  plan = each(Kind.all).checked(8, ring(8), turn(span(0, 8), 4), cap)
   expect plan.swaps.size == 16 and plan.rounds.size == rounds
   expect plan.lower_bound_on_rounds == rounds
 }
 
 test "with every other node empty, a quick half turn saves a round for three more swaps" {
-  tokens = turn(8, 4).filter(token => token.start % 2 == 0)
+  tokens = turn(span(0, 8), 4).filter(token => token.start % 2 == 0)
   ordinary = tokenswap.plan(8, ring(8), tokens)
   expect ordinary.swaps.size == 13 and ordinary.rounds.size == 5
 
@@ -77,7 +73,7 @@ fn any_order(count: Size, edit rng: random.Rng) -> List<Int> {
 // The ordinary plan for a turn, with the nodes, the edges and the tokens each in any order.
 fn plan_in_any_order(node_count: Size, steps: Int, edit rng: random.Rng) -> Plan {
   names = any_order(node_count, edit rng)
-  var (edges, tokens) = renamed(ring(node_count), turn(node_count, steps), names)
+  var (edges, tokens) = renamed(ring(node_count), turn(span(0, node_count), steps), names)
   edges = any_order(node_count, edit rng).map(at => edges[at])
   if rng.chance(0.3) { edges = cluttered(edges, edit rng) }
   if rng.chance(0.5) { tokens.sort_by(token => token.start) }

@@ -3,7 +3,7 @@
 
 import random
 import tokenswap { Edge, Token }
-import ./requests { grid, line, shuffled_nodes, tokens_to }
+import ../samples/requests { any_tree, grid, renamed, ring, shuffled_nodes, span, tokens_to, turn }
 
 // `measured` has the swaps and rounds of each seed's shuffle, and a plan may have 5% more. Each is
 // held by itself, since one shuffle of a ring can get much worse while the total hardly moves.
@@ -19,7 +19,7 @@ fn expect_no_longer(node_count: Size, edges: [Edge], token_count: Size, measured
 
 test "plans stay short on a tree of 500" {
   var rng = random.new(1)
-  tree: List<Edge> = List.filled_by(499, node => (node + 1, rng.below(node + 1)))
+  tree = any_tree(500, edit rng)
   measured = [
     (3171, 517),
     (3268, 617),
@@ -44,7 +44,7 @@ test "plans stay short on a ring of 100" {
     (1778, 233),
     (1897, 248),
   ]
-  expect_no_longer(100, line(100) + [(99, 0)], 100, measured)
+  expect_no_longer(100, ring(100), 100, measured)
 }
 
 test "plans stay short on a 16 by 16 grid that's half empty" {
@@ -58,12 +58,11 @@ test "plans stay short on a 16 by 16 grid that's half empty" {
     (1147, 49),
     (1211, 61),
   ]
-  expect_no_longer(256, grid(16), 128, measured)
+  expect_no_longer(256, grid(16, 16), 128, measured)
 }
 
 test "the rotations that turn a ring of 200 by a quarter overlap" {
-  tokens = tokens_to(List.filled_by(200, node => (node + 50) % 200))
-  plan = tokenswap.plan(200, line(200) + [(199, 0)], tokens)
+  plan = tokenswap.plan(200, ring(200), turn(span(0, 200), 50))
 
   // Each rotation can start two rounds after the one before it.
   expect plan.swaps.size == 50 * 199
@@ -78,18 +77,13 @@ test "any turn of any ring takes a few rounds a node, however it's numbered and 
   is_in_order: Bool,
 ) {
   var rng = random.new(seed)
-  ring = shuffled_nodes(node_count, edit rng)
-  turn = rng.below(node_count)
-  edges = List.filled_by(node_count, at => (ring[at], ring[(at + 1) % node_count]))
-  var tokens = List.filled_by(node_count, at => Token {
-    start: ring[at],
-    target: ring[(at + turn) % node_count],
-  })
-
+  names = shuffled_nodes(node_count, edit rng)
+  steps = rng.below(node_count)
+  var (edges, tokens) = renamed(ring(node_count), turn(span(0, node_count), steps), names)
   if not is_in_order { rng.shuffle(edit tokens) }
 
   // The first rotation takes under one round a node, and each later one adds two rounds. A half
   // turn has a limit of its own, as its tokens have arrows both ways and pass each other.
-  rounds_per_node = if 2 * turn == node_count { 4 } else { 2 }
+  rounds_per_node = if 2 * steps == node_count { 4 } else { 2 }
   expect tokenswap.plan(node_count, edges, tokens).rounds.size < rounds_per_node * node_count
 }

@@ -3,11 +3,11 @@
 
 import random
 import tokenswap { Edge }
-import ./requests { grid, line, shuffled_nodes, tokens_to }
+import ../samples/requests { grid, line, shuffled_nodes, tokens_to }
 
 test "a request that would take gigabytes to plan is refused at once for its last token" {
   targets = List.filled_by(40_000, node => 39_999 - node) + [40_001]
-  expect tokenswap.plan(40_002, grid(200), tokens_to(targets)) fails :unreachable(40_000)
+  expect tokenswap.plan(40_002, grid(200, 200), tokens_to(targets)) fails :unreachable(40_000)
 }
 
 test "the tokens on a large star trade places without each searching all of it" {
