@@ -3,6 +3,7 @@
 
 import random
 import tokenswap { Edge, Plan, Token }
+import ../samples/requests { clique, laid_on, line, renamed, ring, span, spokes, tokens_to, turn }
 
 type Request { node_count: Size, edges: List<Edge>, tokens: List<Token> }
 
@@ -33,47 +34,28 @@ fn expect_within(plan: Plan, rounds: Int) {
   if plan.rounds.size > rounds { fail Missed { expected: "at most {rounds} rounds" } }
 }
 
-fn span(first: Int, end: Int) -> List<Int> { List.filled_by(end - first, at => first + at) }
-
-fn all_joined(nodes: [Int]) -> List<Edge> {
-  nodes.flat_map(a => nodes.filter(b => a < b).map(b => (a, b)))
-}
-
-fn spokes(hub: Int, nodes: [Int]) -> List<Edge> { nodes.map(node => (hub, node)) }
-
-// Each token belongs on the next one's start.
-fn turn(nodes: [Int]) -> List<Token> {
-  List.filled_by(nodes.size, at => Token { start: nodes[at], target: nodes[(at + 1) % nodes.size] })
-}
-
-// Puts a token that's home on each empty node.
-fn Request.filled(take self) -> Request {
-  starts = Set.of(@tokens.map(token => token.start))
-  empty = span(0, @node_count).filter(node => not starts.has(node))
-  Request { ..self, tokens: @tokens + empty.map(node => Token { start: node, target: node }) }
-}
-
-fn Request.renamed(self, names: [Int]) -> Request {
-  Request {
-    node_count: @node_count,
-    edges: @edges.map(((a, b)) => (names[a], names[b])),
-    tokens: @tokens.map(token => Token { start: names[token.start], target: names[token.target] }),
-  }
+// Adds a token that's home on each empty node.
+fn filled(node_count: Size, tokens: [Token]) -> List<Token> {
+  starts = Set.of(tokens.map(token => token.start))
+  empty = span(0, node_count).filter(node => not starts.has(node))
+  tokens + empty.map(node => Token { start: node, target: node })
 }
 
 // Some machines are all joined, and the first serves the rest of 10,000 nodes.
-fn cluster(machines: Int, take tokens: List<Token>) -> Request {
-  edges = all_joined(span(0, machines)) + spokes(0, span(machines, 10_000))
+fn cluster(machines: Size, take tokens: List<Token>) -> Request {
+  edges = clique(machines) + spokes(0, span(machines, 10_000))
   Request { node_count: 10_000, edges, tokens }
 }
 
 fn two_tokens_on_a_cluster() {
   trade = cluster(1000, turn([1, 1000]))
   names = span(0, 10_000).map(node => (371 * node + 5000) % 10_000)
+  (edges, tokens) = renamed(trade.edges, trade.tokens, names)
+  full = cluster(500, filled(10_000, trade.tokens))
   expect_size(timed("two tokens on a cluster of 1,000", trade), 3, 3)
   expect_size(timed("the same, with a cap of 1", trade, cap: 1), 3, 3)
-  expect_size(timed("the same, renumbered", trade.renamed(names)), 3, 3)
-  expect_size(timed("two on a full cluster of 500", cluster(500, turn([1, 1000])).filled()), 3, 3)
+  expect_size(timed("the same, renumbered", Request { ..trade, edges, tokens }), 3, 3)
+  expect_size(timed("two on a full cluster of 500", full), 3, 3)
 }
 
 fn two_tokens_on_a_star() {
@@ -96,23 +78,24 @@ fn tokens_on_two_hubs() {
 fn many_tokens_on_a_cluster() {
   expect_within(timed("a turn of a cluster of 500", cluster(500, turn(span(1, 500)))), 20)
 
-  shuffle =
-    cluster(500, span(0, 10_000).map(start => Token { start, target: 371 * start % 10_000 }))
-  ordinary = tokenswap.plan(10_000, shuffle.edges, shuffle.tokens)
-  expect_within(timed("a shuffle of it and its clients", shuffle, limit: 20s), ordinary.rounds.size)
+  mixed = cluster(500, tokens_to(span(0, 10_000).map(node => 371 * node % 10_000)))
+  ordinary = tokenswap.plan(10_000, mixed.edges, mixed.tokens)
+  expect_within(timed("a shuffle of it and its clients", mixed, limit: 20s), ordinary.rounds.size)
 }
 
 type Shape = line | ring | star | cluster | mesh
 
 fn joined(shape: Shape, nodes: [Int], edit rng: random.Rng) -> List<Edge> {
-  line = List.filled_by(nodes.size - 1, at => (nodes[at], nodes[at + 1]))
-  match shape {
-    :line => line
-    :ring => line + [(nodes[nodes.size - 1], nodes[0])]
-    :star => spokes(nodes[0], nodes[1..])
-    :cluster => all_joined(nodes)
-    :mesh => line + nodes.map(node => (node, nodes[rng.below(nodes.size)]))
+  count = nodes.size
+  edges = match shape {
+    :line => line(count)
+    :ring => ring(count)
+    :star => spokes(0, span(1, count))
+    :cluster => clique(count)
+    :mesh => line(count) + span(0, count).map(node => (node, rng.below(count)))
   }
+
+  laid_on(edges, nodes)
 }
 
 // A few hubs in a core of any shape, with racks of any shape hanging on them. A rack is joined to
@@ -145,18 +128,14 @@ fn any_request(node_count: Size, edit rng: random.Rng) -> Request {
   movers.truncate(2 + rng.below(19))
   if rng.chance(0.5) { movers[0] = 0 }
 
-  var request = Request {
-    node_count,
-    edges: any_network(node_count, edit rng),
-    tokens: turn(movers),
-  }
-
-  if rng.chance(0.3) { request = request.filled() }
+  network = any_network(node_count, edit rng)
+  trips = if rng.chance(0.3) { filled(node_count, turn(movers)) } else { turn(movers) }
 
   var names = span(0, node_count)
   if rng.chance(0.5) { names.reverse() }
   if rng.chance(0.4) { rng.shuffle(edit names) }
-  request.renamed(names)
+  (edges, tokens) = renamed(network, trips, names)
+  Request { node_count, edges, tokens }
 }
 
 // Wherever the hubs are and however the nodes are numbered, a few tokens only take seconds.
