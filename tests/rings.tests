@@ -2,7 +2,7 @@
 
 import random
 import tokenswap { Edge, Plan, Token }
-import ../samples/requests { cluttered, renamed, ring, span, turn }
+import ../samples/requests { cluttered, renamed, ring, shuffled_nodes, span, turn }
 import ./caps { Kind }
 import ./quick { checked_plan }
 
@@ -80,6 +80,15 @@ fn plan_in_any_order(node_count: Size, steps: Int, edit rng: random.Rng) -> Plan
   tokenswap.plan(node_count, edges, any_order(node_count, edit rng).map(at => tokens[at]))
 }
 
+// The ordinary plans for a turn with the nodes numbered at random. The tokens are listed round the
+// ring for one and shuffled for the other.
+fn plans_by_any_names(node_count: Size, steps: Int, edit rng: random.Rng) -> [Plan; 2] {
+  names = shuffled_nodes(node_count, edit rng)
+  (edges, tokens) = renamed(ring(node_count), turn(span(0, node_count), steps), names)
+  shuffled = shuffled_nodes(node_count, edit rng).map(at => tokens[at])
+  [tokenswap.plan(node_count, edges, tokens), tokenswap.plan(node_count, edges, shuffled)]
+}
+
 type RingSize = Int where 3 <= it <= 80
 
 test "every turn keeps to its limit, whether the request is in order, nearly so or shuffled" (
@@ -88,11 +97,12 @@ test "every turn keeps to its limit, whether the request is in order, nearly so 
 ) {
   var rng = random.new(seed)
   for steps in 0..node_count {
+    // The first rotation takes under one round a node, and each later one adds two rounds. A half
+    // turn has a limit of its own, as its tokens have arrows both ways and pass each other.
     (rounds_per_node, tries) = if 2 * steps == node_count { (4, 20) } else { (2, 1) }
-    for _ in 0..tries {
-      expect plan_in_any_order(node_count, steps, edit rng).rounds.size
-        < rounds_per_node * node_count
-    }
+    var plans = List.filled_by(tries, _ => plan_in_any_order(node_count, steps, edit rng))
+    plans.extend(plans_by_any_names(node_count, steps, edit rng))
+    for plan in plans { expect plan.rounds.size < rounds_per_node * node_count }
   }
 }
 

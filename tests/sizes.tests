@@ -3,7 +3,7 @@
 
 import random
 import tokenswap { Edge, Token }
-import ../samples/requests { any_tree, grid, renamed, ring, shuffled_nodes, span, tokens_to, turn }
+import ../samples/requests { any_tree, grid, ring, shuffled_nodes, span, tokens_to, turn }
 
 // `measured` has the swaps and rounds of each seed's shuffle, and a plan may have 5% more. Each is
 // held by itself, since one shuffle of a ring can get much worse while the total hardly moves.
@@ -67,23 +67,4 @@ test "the rotations that turn a ring of 200 by a quarter overlap" {
   // Each rotation can start two rounds after the one before it.
   expect plan.swaps.size == 50 * 199
   expect plan.rounds.size <= 199 + 2 * 49
-}
-
-type RingSize = Int where 3 <= it <= 60
-
-test "any turn of any ring takes a few rounds a node, however it's numbered and listed" (
-  node_count: RingSize,
-  seed: u64,
-  is_in_order: Bool,
-) {
-  var rng = random.new(seed)
-  names = shuffled_nodes(node_count, edit rng)
-  steps = rng.below(node_count)
-  var (edges, tokens) = renamed(ring(node_count), turn(span(0, node_count), steps), names)
-  if not is_in_order { rng.shuffle(edit tokens) }
-
-  // The first rotation takes under one round a node, and each later one adds two rounds. A half
-  // turn has a limit of its own, as its tokens have arrows both ways and pass each other.
-  rounds_per_node = if 2 * steps == node_count { 4 } else { 2 }
-  expect tokenswap.plan(node_count, edges, tokens).rounds.size < rounds_per_node * node_count
 }
