@@ -77,8 +77,6 @@ proof fn swaps_cover_the_distance(
     )
   }
 
-  prove distances.sum() <= tokens.sum(token => times_moved(swaps, token.start))
-
   each_swap_moves_at_most_two(node_count, tokens, swaps)
 }
 

@@ -91,7 +91,6 @@ fn flood(graph: Graph, edit labels: List<Int>, first: Node) {
 
       if labels[next] == unlabeled {
         prove is_edge(graph.edges, next, node)
-        proof more_hops_suffice(graph.edges, next, first, done + 1, queue.size)
         proof more_hops_suffice(graph.edges, next, first, done + 1, labels.size)
         labels[next] = first
         queue.push(next)

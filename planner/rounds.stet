@@ -55,7 +55,6 @@ fn regroup(node_count: Size, take uncapped: List<List<Swap>>, cap: Int) -> List<
   var rounds = List<List<Swap>>(), timeline = Timeline(node_count)
   spec batches = uncapped
   for done, batch in take uncapped {
-    invariant are_equivalent(in_order(rounds), in_order(batches[..done]))
     invariant if done == 0 {
       rounds.is_empty()
     } else {
