@@ -1,5 +1,5 @@
 // Times large requests of several shapes, and replays each plan to see that it works. It prints
-// the rows of the table in README.md, and test/large.sh compares the two.
+// the rows of a table in README.md, and test/large.sh compares the two.
 
 import tokenswap { Edge, Plan, Refusal, Swap, Token }
 import ../samples/requests {

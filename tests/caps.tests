@@ -45,8 +45,6 @@ test "three separate lines leave no mover idle" {
   edges = [(0, 1), (1, 2), (3, 4), (4, 5), (6, 7), (7, 8)]
   plan = kind.checked(9, edges, [0, 3, 6].map(start => Token { start, target: start + 2 }), 2)
   expect sizes(plan) == [2, 2, 2] and plan.lower_bound_on_rounds == 2
-
-  // README.md shows these.
   expect plan.rounds == [[(0, 1), (3, 4)], [(6, 7), (1, 2)], [(4, 5), (7, 8)]]
 }
 
